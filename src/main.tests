@@ -1,0 +1,79 @@
+// These tests run the real server on a simulated network, disk and clock.
+import json
+import tasks
+import server/access_test { Customer }
+import server/request_search
+import server/scenarios { Reply, TestClient, anonymous, as_user, day, kill, start, wait }
+
+fn with_server(scenario: fn()) { scenarios.run(main, scenario) }
+
+fn sign_up(name: Str) -> TestClient {
+  as_user(name).with_login(anonymous().post("/join", "name={name}&password={name}+password", :form))
+}
+
+fn log_in(name: Str) -> TestClient {
+  as_user(name)
+    .with_login(anonymous().post("/login", "name={name}&password={name}+password", :form))
+}
+
+fn challenge(player: TestClient, opponent: Str) -> Reply {
+  player.post("/matches", json.object().put("opponent", opponent).finish())
+}
+
+fn refusal(reply: Reply) -> Text { "{reply.status()} {reply.text_at("error")}" }
+
+test "a challenge needs another player, and survives a crash" with scenarios {
+  with_server(() => {
+    (ann, bo) = (sign_up("ann"), sign_up("bo"))
+    expect challenge(anonymous(), "bo").status() == 401
+    expect refusal(challenge(ann, "cy")) == "422 unknown_opponent"
+    expect refusal(challenge(ann, "ANN")) == "422 own_name"
+
+    made = challenge(ann, "bo")
+    expect made.status() == 201
+    expect made.text_at("spoiler") == "ann" and made.text_at("cleaner") == "bo"
+
+    kill()
+    start([])
+    expect refusal(challenge(bo, "ann")) == "409 match_open"
+  })
+}
+
+test "two players who challenge each other at once get one match" with scenarios {
+  with_server(() => {
+    players = [(sign_up("ann"), "bo"), (sign_up("bo"), "ann")]
+    statuses = simulate(
+      only: [],
+      () => tasks.map_index(2, i => challenge(players[i].0, players[i].1).status()),
+    )
+
+    expect statuses.sorted() == [201, 409]
+  })
+}
+
+// A customer is a pair of players. The next two tests find each route by themselves.
+fn set_up_customer(name: Str) -> Customer {
+  (host, rival, spare) = (sign_up(name), sign_up("{name}-rival"), log_in(name))
+  _ = challenge(host, "{name}-rival")
+  Customer { people: [host, rival], leavers: [(spare, spare.new_request("POST", "/logout", ""))] }
+}
+
+test "each route keeps one pair's matches from another" with scenarios {
+  set_time_limit(5m)
+
+  // Any member may be challenged by name.
+  access_test.run(with_server, set_up_customer, [:shared_input("POST /matches", "opponent")])
+}
+
+test "no sequence of requests breaks a rule" (seed: request_search.Seed) with scenarios {
+  request_search.run(with_server, seed, set_up_customer)
+}
+
+test "an old session needs the password to delete the account" with scenarios {
+  with_server(() => {
+    ann = sign_up("ann")
+    wait(day)
+    expect ann.delete("/me").status() == 403
+    expect ann.call("DELETE", "/me", `{"password":"ann password"}`).status() == 204
+  })
+}

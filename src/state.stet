@@ -1,0 +1,55 @@
+// The stored data, and the rules that it follows. Rows are kept in memory, and each change is
+// synced to a log on disk before its response is sent.
+import server/saved_state { Tx }
+import server/store
+import ./duel { Match }
+
+pub data MatchIndexes { player: store.Index<Text>, pair: store.Index<(Text, Text)> }
+
+pub MatchIndexes is store.Indexes<Text, Match> {
+  fn add_keys(edit self, _id: Text, game: Match) {
+    @player.add(game.spoiler)
+    @player.add(game.cleaner)
+    @pair.add(pair_key(game.spoiler, game.cleaner))
+  }
+}
+
+fn pair_key(one: Str, other: Str) -> (Text, Text) {
+  if one < other { (one, other) } else { (other, one) }
+}
+
+// Ids come from `tx.new_id()`, so matches are in the order of their challenges.
+pub type State {
+  pub matches: store.Table<Text, Match, store.InMemory, MatchIndexes> = store.Table(),
+}
+
+pub State is store.Tables
+
+pub const database = saved_state.Database<State>.new()
+
+pub fn State.latest_match_between(self, one: Str, other: Str) -> Match? {
+  @matches.all_with_key(it => it.pair, pair_key(one, other)).reversed().limit(1).values().pop()
+}
+
+// Withdraws a removed member's challenges. The library calls it as that member.
+pub fn State.remove_member(edit self, edit _tx: Tx, member: Str) {
+  State { matches: _ } = self  // A new table won't compile until it's listed here.
+  for id in @matches.all_with_key(it => it.player, member).keys() { @matches.remove(id) }
+}
+
+pub State is saved_state.Stored {
+  keeps_members = true
+
+  // This runs after every change, whichever route or job made it. If a rule is broken, nothing is
+  // saved.
+  fn rules(before: State, after: State, edit tx: Tx) {
+    State { matches } = after  // A new table won't compile until it's listed here.
+
+    fair_challenge = matches.all_changes(before.matches, (_, was, now) => match (was, now) {
+      (none, some(game)) => game.role_of(tx.user_id) is not none and game.spoiler != game.cleaner
+      _ => true
+    })
+
+    tx.guard_rule("a match is between its challenger and someone else", fair_challenge)
+  }
+}
