@@ -51,10 +51,61 @@ test "two players who challenge each other at once get one match" with scenarios
   })
 }
 
+// Returns the path of a new match, which the opponent has accepted.
+fn arrange(challenger: TestClient, opponent: TestClient, opponent_name: Str) -> Text {
+  path = "/matches/{challenge(challenger, opponent_name).text_at("id")}"
+  expect opponent.post("{path}/accept", "").text_at("phase") == "spoiling"
+  path
+}
+
+test "only the opponent accepts a challenge, and only once" with scenarios {
+  with_server(() => {
+    (ann, bo, cy) = (sign_up("ann"), sign_up("bo"), sign_up("cy"))
+    path = "/matches/{challenge(ann, "bo").text_at("id")}"
+    expect bo.get(path).text_at("phase") == "invited"
+    expect refusal(ann.post("{path}/accept", "")) == "403 not_your_move"
+    expect cy.post("{path}/accept", "").status() == 404
+    expect bo.post("{path}/accept", "").status() == 200
+    expect refusal(bo.post("{path}/accept", "")) == "409 wrong_phase"
+    expect ann.get(path).text_at("phase") == "spoiling"
+  })
+}
+
+test "either player can withdraw, and nobody else" with scenarios {
+  with_server(() => {
+    (ann, bo, cy) = (sign_up("ann"), sign_up("bo"), sign_up("cy"))
+    for player in [ann, bo] {
+      path = arrange(ann, bo, "bo")
+      expect cy.delete(path).status() == 404
+      expect player.delete(path).status() == 204
+      expect ann.get(path).status() == 404
+    }
+  })
+}
+
+test "matches are listed newest first, and 20 challenges may be open" with scenarios {
+  with_server(() => {
+    ann = sign_up("ann")
+    for i in 0..=20 {
+      wait(10m, jumps: 1)  // Sign-ups have a rate limit.
+      _ = sign_up("rival{i}")
+      expect challenge(ann, "rival{i}").status() == if i < 20 { 201 } else { 409 }
+    }
+
+    // Other people can still challenge her.
+    expect challenge(log_in("rival20"), "ann").status() == 201
+
+    first = ann.get("/matches?limit=20")
+    expect first.text_at("matches.0.challenger") == "rival20"
+    rest = ann.get("/matches?from={first.text_at("next")}")
+    expect rest.int_at("matches.size") == 1 and rest.text_at("matches.0.cleaner") == "rival0"
+  })
+}
+
 // A customer is a pair of players. The next two tests find each route by themselves.
 fn set_up_customer(name: Str) -> Customer {
   (host, rival, spare) = (sign_up(name), sign_up("{name}-rival"), log_in(name))
-  _ = challenge(host, "{name}-rival")
+  _ = arrange(host, rival, "{name}-rival")
   Customer { people: [host, rival], leavers: [(spare, spare.new_request("POST", "/logout", ""))] }
 }
 

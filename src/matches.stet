@@ -3,11 +3,20 @@ import error
 import json { Json }
 import server/http { Created, Reply, Request, Response, SignedIn }
 import server/verbs { Verbs }
+import ./access
 import ./duel { Match }
 import ./state { database }
-import ./views
+import ./views { MatchView }
 
-pub fn add_routes(edit router: http.Router<Text>) { router.write("POST /matches", challenge) }
+pub fn add_routes(edit router: http.Router<Text>) {
+  router.write("POST /matches", challenge)
+  router.read("GET /matches", list)
+  router.read("GET /matches/:id", show)
+  router.write("POST /matches/:id/accept", accept)
+  router.write("DELETE /matches/:id", withdraw)
+}
+
+const max_open_challenges = 20
 
 data Challenge is Json { opponent: Text }
 
@@ -24,8 +33,51 @@ fn challenge(caller: SignedIn<Text>, request: Request, wanted: Challenge) -> Res
       fail error.conflict("you two already have a match", code: "match_open")
     }
 
+    if state.matches.count_by(it => it.open_challenge, tx.user_id) >= max_open_challenges {
+      fail error.conflict(
+        "{max_open_challenges} of your challenges are still open",
+        code: "too_many_challenges",
+      )
+    }
+
     (id, game) = (tx.new_id(), Match(tx.user_id, opponent.id))
     state.matches.insert(id, game)
     Created(views.match_view(id, game, tx.members)).respond()
+  })
+}
+
+type PageSize = Int where 1 <= it <= 200
+data Paging is http.Query { from: Text = "", limit: PageSize = 50 }
+
+data MatchList { matches: List<MatchView>, next: Text? }
+MatchList is Json { writes_null = true }
+
+fn list(caller: SignedIn<Text>, request: Request, paging: Paging) -> MatchList {
+  people = database.members()
+  database.read(request, state => {
+    newest_first = state.matches.all_with_key(it => it.player, caller.id).reversed()
+    page =
+      newest_first.page(paging.from, paging.limit, (id, game) => views.match_view(id, game, people))
+    MatchList { matches: page.items, next: page.next }
+  })
+}
+
+fn show(caller: SignedIn<Text>, id: Str) -> MatchView {
+  views.match_view(id, access.own_match(database.state(), caller.id, id), database.members())
+}
+
+fn accept(caller: SignedIn<Text>, request: Request, id: Str) -> Response {
+  database.write(request, caller, (state, tx) => {
+    accepted = access.make_move(edit state, tx.user_id, id, game => game.accept(tx.user_id))
+    http.json_of(200, views.match_view(id, accepted, tx.members))
+  })
+}
+
+// This is also how a challenge is declined.
+fn withdraw(caller: SignedIn<Text>, request: Request, id: Str) -> Response {
+  database.write(request, caller, (state, tx) => {
+    _ = access.own_match(state, tx.user_id, id)
+    state.matches.remove(id)
+    http.empty(204)
   })
 }

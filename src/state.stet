@@ -4,13 +4,18 @@ import server/saved_state { Tx }
 import server/store
 import ./duel { Match }
 
-pub data MatchIndexes { player: store.Index<Text>, pair: store.Index<(Text, Text)> }
+pub data MatchIndexes {
+  player: store.Index<Text>,
+  pair: store.Index<(Text, Text)>,
+  open_challenge: store.Index<Text>,
+}
 
 pub MatchIndexes is store.Indexes<Text, Match> {
   fn add_keys(edit self, _id: Text, game: Match) {
     @player.add(game.spoiler)
     @player.add(game.cleaner)
     @pair.add(pair_key(game.spoiler, game.cleaner))
+    @open_challenge.add(game.challenger)
   }
 }
 
@@ -51,5 +56,8 @@ pub State is saved_state.Stored {
     })
 
     tx.guard_rule("a match is between its challenger and someone else", fair_challenge)
+
+    by_player = matches.all_old_rows(before.matches, game => game.role_of(tx.user_id) is not none)
+    tx.guard_rule("only its players change a match", by_player)
   }
 }

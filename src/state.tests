@@ -16,3 +16,8 @@ test "a match is between its challenger and someone else" {
   expect not is_allowed("cy", none, Match("ann", "bo"))
   expect not is_allowed("ann", none, Match("ann", "ann"))
 }
+
+test "only its players change a match" {
+  expect is_allowed("bo", Match("ann", "bo"), none)
+  expect not is_allowed("cy", Match("ann", "bo"), none)
+}

@@ -1,0 +1,33 @@
+// How a route gets at a match: only as one of its two players.
+import error
+import ./duel { Match, Refusal }
+import ./state { State }
+
+// Someone else's match gets 404, as if it didn't exist.
+pub fn own_match(state: State, player: Str, id: Str) -> Match {
+  claim if succeeds { result.spoiler == player or result.cleaner == player }
+
+  game = error.found(state.matches.get(id))
+  if game.role_of(player) is none { fail error.not_found() }
+  game
+}
+
+// Makes a move in one of the player's matches, saves it, and returns the match as it now is.
+pub fn make_move(
+  edit state: State,
+  player: Str,
+  id: Str,
+  move: fn(edit Match) fails Refusal,
+) -> Match {
+  var game = own_match(state, player, id)
+  move(edit game) catch refusal { fail explained(refusal) }
+  state.matches.put(id, game)
+  game
+}
+
+pub fn explained(refusal: Refusal) -> error.Error {
+  match refusal {
+    :not_your_move => error.forbidden("that's for your opponent to do", code: "not_your_move")
+    :wrong_phase(phase) => error.conflict("the match's phase is {phase}", code: "wrong_phase")
+  }
+}
