@@ -102,6 +102,13 @@ test "matches are listed newest first, and 20 challenges may be open" with scena
   })
 }
 
+test "anyone can read the rules" with scenarios {
+  with_server(() => {
+    rules = anonymous().get("/rules")
+    expect rules.int_at("columns.size") == 9 and rules.text_at("columns.6.name") == "weight_kg"
+  })
+}
+
 // A customer is a pair of players. The next two tests find each route by themselves.
 fn set_up_customer(name: Str) -> Customer {
   (host, rival, spare) = (sign_up(name), sign_up("{name}-rival"), log_in(name))
