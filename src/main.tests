@@ -106,6 +106,7 @@ test "anyone can read the rules" with scenarios {
   with_server(() => {
     rules = anonymous().get("/rules")
     expect rules.int_at("columns.size") == 9 and rules.text_at("columns.6.name") == "weight_kg"
+    expect rules.json_at("faults.0.columns") == `["ordered","delivered"]`
   })
 }
 

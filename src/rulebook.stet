@@ -2,13 +2,26 @@
 import json { Json }
 import server/http { Anyone }
 import server/verbs { Verbs }
+import ./game/faults { Kind }
 import ./game/parcels { Column }
 
 pub fn add_routes(edit router: http.Router<Text>) { router.read("GET /rules", show) }
 
 data ColumnRule { name: Column, rule: Text }
-data Rulebook is Json { columns: List<ColumnRule> }
+data FaultOffer { kind: Kind, columns: List<Column>, effect: Text }
+data Rulebook is Json { columns: List<ColumnRule>, faults: List<FaultOffer> }
 
 fn show(_: Anyone) -> Rulebook {
-  Rulebook { columns: Column.all.map(column => ColumnRule { name: column, rule: column.rule }) }
+  Rulebook {
+    columns: Column.all.map(column => ColumnRule { name: column, rule: column.rule }),
+    faults: Kind.all.map(offer),
+  }
+}
+
+fn offer(kind: Kind) -> FaultOffer {
+  FaultOffer {
+    kind,
+    columns: Column.all.filter(column => faults.fits(kind, column)),
+    effect: kind.effect,
+  }
 }
