@@ -4,18 +4,19 @@ import random
 import ./cells
 import ./parcels { Amount, Carrier, Column, Depot, ParcelCount, Row, column_count }
 
-pub table Kind      | effect: Str {
-  swapped_day_month | "2026-03-14 becomes 2026-14-03."
-  swapped_dates     | "ordered and delivered change places."
-  in_pounds         | "The weight is multiplied by 2.20462: 5.25 becomes 11.57."
-  in_grams          | "5.25 becomes 5250."
-  in_cents          | "12.50 becomes 1250."
-  decimal_comma     | "12.50 becomes 12,50."
-  shifted_columns   | "The cell is blank, it and those after it move right, and the note falls off."
-  near_duplicate    | "The row comes again at the end of the table, with a typo in this column."
-  typo              | "Two characters near the end change places: leeds becomes leesd."
-  shouting          | "The cell is in capitals."
-  stray_space       | "The cell ends with a space."
+// `rate` is the price of striking one percent of the table.
+pub table Kind      | rate: Int | effect: Str {
+  swapped_day_month | 2         | "2026-03-14 becomes 2026-14-03."
+  swapped_dates     | 2         | "ordered and delivered change places."
+  in_pounds         | 3         | "The weight is multiplied by 2.20462: 5.25 becomes 11.57."
+  in_grams          | 2         | "5.25 becomes 5250."
+  in_cents          | 2         | "12.50 becomes 1250."
+  decimal_comma     | 1         | "12.50 becomes 12,50."
+  shifted_columns   | 3         | "Cells from this column on move right, and the note falls off."
+  near_duplicate    | 2         | "The row comes again at the end, with a typo in this column."
+  typo              | 1         | "Two characters near the end change places: leeds becomes leesd."
+  shouting          | 1         | "The cell is in capitals."
+  stray_space       | 1         | "The cell ends with a space."
 }
 
 pub Kind is Json
