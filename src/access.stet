@@ -1,6 +1,7 @@
 // How a route gets at a match: only as one of its two players.
 import error
 import ./duel { Match, Refusal }
+import ./game/referee { Objection, budget }
 import ./state { State }
 
 // Someone else's match gets 404, as if it didn't exist.
@@ -29,5 +30,18 @@ pub fn explained(refusal: Refusal) -> error.Error {
   match refusal {
     :not_your_move => error.forbidden("that's for your opponent to do", code: "not_your_move")
     :wrong_phase(phase) => error.conflict("the match's phase is {phase}", code: "wrong_phase")
+    :unfair(objection) => explained_objection(objection)
+  }
+}
+
+fn explained_objection(objection: Objection) -> error.Error {
+  match objection {
+    :no_faults => error.new(422, "at least one fault is needed", code: "no_faults")
+    :wrong_column(place) =>
+      error.new(422, "faults[{place}] doesn't suit that column", code: "wrong_column")
+    :over_budget(cost) =>
+      error.new(422, "the faults cost {cost}, and the budget is {budget}", code: "over_budget")
+    :no_trace(place) =>
+      error.new(422, "faults[{place}] leaves no trace in the sample", code: "no_trace")
   }
 }

@@ -11,12 +11,14 @@ import server/members
 import server/saved_state
 import ./accounts
 import ./matches
+import ./play
 import ./rulebook
 import ./state { database }
 
 fn add_routes(edit router: http.Router<Text>) {
   accounts.add_routes(edit router)
   matches.add_routes(edit router)
+  play.add_routes(edit router)
   rulebook.add_routes(edit router)
   router.health("/healthz", () => true)
 }

@@ -102,6 +102,63 @@ test "matches are listed newest first, and 20 challenges may be open" with scena
   })
 }
 
+const all_in_grams = `{"faults":[{"kind":"in_grams","column":"weight_kg","percent":100}]}`
+
+test "the cleaner sees the sample once it's spoiled, and not the faults" with scenarios {
+  with_server(() => {
+    (ann, bo) = (sign_up("ann"), sign_up("bo"))
+    path = arrange(ann, bo, "bo")
+    clean = ann.get("{path}/sample")
+    expect refusal(bo.get("{path}/sample")) == "409 wrong_phase"
+    expect refusal(bo.post("{path}/faults", all_in_grams)) == "403 not_your_move"
+    expect ann.post("{path}/faults", all_in_grams).text_at("faults.0.kind") == "in_grams"
+
+    kill()
+    start([])
+    dirty = bo.get("{path}/sample")
+    expect dirty.int_at("rows.size") == 40 and dirty.text_at("columns.6") == "weight_kg"
+    expect dirty.text_at("rows.0.0") == clean.text_at("rows.0.0")
+    expect clean.text_at("rows.0.6").contains(".") and not dirty.text_at("rows.0.6").contains(".")
+    expect bo.get(path).json_at("faults") == "null"
+
+    expect refusal(ann.post("{path}/faults", all_in_grams)) == "409 wrong_phase"
+    expect refusal(bo.delete(path)) == "409 wrong_phase"
+  })
+}
+
+test "unfair faults are refused with a reason, and the spoiler may try again" with scenarios {
+  with_server(() => {
+    (ann, bo) = (sign_up("ann"), sign_up("bo"))
+    path = "{arrange(ann, bo, "bo")}/faults"
+    expect refusal(ann.post(path, `{"faults":[]}`)) == "422 no_faults"
+    expect refusal(ann.post(path, all_in_grams.replace("weight_kg", "id"))) == "422 wrong_column"
+    expect refusal(ann.post(path, all_in_grams.replace("grams", "pounds"))) == "422 over_budget"
+    expect ann.post(path, all_in_grams.replace("100", "101")).status() == 400
+
+    typo = `{"kind":"typo","column":"depot","percent":100}`
+    undone = ann.post(path, "\{\"faults\":[{typo},{typo}]}")
+    expect refusal(undone) == "422 no_trace"
+    expect undone.text_at("message") == "faults[0] leaves no trace in the sample"
+    expect ann.post(path, all_in_grams).status() == 200
+  })
+}
+
+test "a match is either withdrawn or spoiled, when both happen at once" with scenarios {
+  with_server(() => {
+    (ann, bo) = (sign_up("ann"), sign_up("bo"))
+    path = arrange(ann, bo, "bo")
+    statuses = simulate(
+      only: [],
+      () => tasks.all(
+        () => ann.post("{path}/faults", all_in_grams).status(),
+        () => bo.delete(path).status(),
+      ),
+    )
+
+    expect statuses == (200, 409) or statuses == (404, 204)
+  })
+}
+
 test "anyone can read the rules" with scenarios {
   with_server(() => {
     rules = anonymous().get("/rules")
@@ -110,14 +167,24 @@ test "anyone can read the rules" with scenarios {
   })
 }
 
-// A customer is a pair of players. The next two tests find each route by themselves.
+// A customer is three people who play each other. The next two tests find each route by themselves.
 fn set_up_customer(name: Str) -> Customer {
-  (host, rival, spare) = (sign_up(name), sign_up("{name}-rival"), log_in(name))
-  _ = arrange(host, rival, "{name}-rival")
-  Customer { people: [host, rival], leavers: [(spare, spare.new_request("POST", "/logout", ""))] }
+  (host, rival, friend) = (sign_up(name), sign_up("{name}-rival"), sign_up("{name}-friend"))
+  path = arrange(host, rival, "{name}-rival")
+  _ = host.post("{path}/faults", all_in_grams)
+
+  // These two can still be withdrawn, and the second can be accepted.
+  _ = arrange(host, friend, "{name}-friend")
+  _ = challenge(friend, "{name}-rival")
+
+  spare = log_in(name)
+  Customer {
+    people: [host, rival, friend],
+    leavers: [(spare, spare.new_request("POST", "/logout", ""))],
+  }
 }
 
-test "each route keeps one pair's matches from another" with scenarios {
+test "each route keeps one group's matches from another" with scenarios {
   set_time_limit(5m)
 
   // Any member may be challenged by name.

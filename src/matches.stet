@@ -4,7 +4,7 @@ import json { Json }
 import server/http { Created, Reply, Request, Response, SignedIn }
 import server/verbs { Verbs }
 import ./access
-import ./duel { Match }
+import ./duel { Match, Refusal, Seeds }
 import ./state { database }
 import ./views { MatchView }
 
@@ -40,9 +40,10 @@ fn challenge(caller: SignedIn<Text>, request: Request, wanted: Challenge) -> Res
       )
     }
 
-    (id, game) = (tx.new_id(), Match(tx.user_id, opponent.id))
+    seeds = Seeds { sample: Random.below(Int.max_value()) }
+    (id, game) = (tx.new_id(), Match(tx.user_id, opponent.id, seeds))
     state.matches.insert(id, game)
-    Created(views.match_view(id, game, tx.members)).respond()
+    Created(views.match_view(id, game, tx.user_id, tx.members)).respond()
   })
 }
 
@@ -56,27 +57,32 @@ fn list(caller: SignedIn<Text>, request: Request, paging: Paging) -> MatchList {
   people = database.members()
   database.read(request, state => {
     newest_first = state.matches.all_with_key(it => it.player, caller.id).reversed()
-    page =
-      newest_first.page(paging.from, paging.limit, (id, game) => views.match_view(id, game, people))
+    page = newest_first.page(
+      paging.from,
+      paging.limit,
+      (id, game) => views.match_view(id, game, caller.id, people),
+    )
     MatchList { matches: page.items, next: page.next }
   })
 }
 
 fn show(caller: SignedIn<Text>, id: Str) -> MatchView {
-  views.match_view(id, access.own_match(database.state(), caller.id, id), database.members())
+  game = access.own_match(database.state(), caller.id, id)
+  views.match_view(id, game, caller.id, database.members())
 }
 
 fn accept(caller: SignedIn<Text>, request: Request, id: Str) -> Response {
   database.write(request, caller, (state, tx) => {
     accepted = access.make_move(edit state, tx.user_id, id, game => game.accept(tx.user_id))
-    http.json_of(200, views.match_view(id, accepted, tx.members))
+    http.json_of(200, views.match_view(id, accepted, tx.user_id, tx.members))
   })
 }
 
 // This is also how a challenge is declined.
 fn withdraw(caller: SignedIn<Text>, request: Request, id: Str) -> Response {
   database.write(request, caller, (state, tx) => {
-    _ = access.own_match(state, tx.user_id, id)
+    game = access.own_match(state, tx.user_id, id)
+    if game.has_begun() { fail access.explained(Refusal.wrong_phase(game.phase())) }
     state.matches.remove(id)
     http.empty(204)
   })

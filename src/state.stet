@@ -36,10 +36,13 @@ pub fn State.latest_match_between(self, one: Str, other: Str) -> Match? {
   @matches.all_with_key(it => it.pair, pair_key(one, other)).reversed().limit(1).values().pop()
 }
 
-// Withdraws a removed member's challenges. The library calls it as that member.
+// Withdraws a removed member from the matches that haven't begun. The others are their opponents'
+// too, so those stay. The library calls it as that member.
 pub fn State.remove_member(edit self, edit _tx: Tx, member: Str) {
   State { matches: _ } = self  // A new table won't compile until it's listed here.
-  for id in @matches.all_with_key(it => it.player, member).keys() { @matches.remove(id) }
+  for id in @matches.all_with_key(it => it.player, member).keys() {
+    if @matches.get(id) is some(game) and not game.has_begun() { @matches.remove(id) }
+  }
 }
 
 pub State is saved_state.Stored {
@@ -57,7 +60,20 @@ pub State is saved_state.Stored {
 
     tx.guard_rule("a match is between its challenger and someone else", fair_challenge)
 
-    by_player = matches.all_old_rows(before.matches, game => game.role_of(tx.user_id) is not none)
-    tx.guard_rule("only its players change a match", by_player)
+    own_moves = matches.all_changes(before.matches, (_, was, now) => match (was, now) {
+      (some(earlier), some(game)) => game.has_only_moves_by(tx.user_id, earlier)
+      (some(earlier), none) => earlier.role_of(tx.user_id) is not none
+      (none, _) => true
+    })
+
+    tx.guard_rule("nobody makes another player's move", own_moves)
+
+    past_is_kept = matches.all_changes(before.matches, (_, was, now) => match (was, now) {
+      (some(earlier), some(game)) => game.keeps_its_past(earlier)
+      (some(earlier), none) => not earlier.has_begun()
+      (none, _) => true
+    })
+
+    tx.guard_rule("what has been played can't be taken back", past_is_kept)
   }
 }

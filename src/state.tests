@@ -1,5 +1,7 @@
 // These tests break each rule in `State.rules` on purpose. The routes never do, so nothing else
 // would notice if a rule were weakened or removed.
+import ./duel { Seeds }
+import ./game/faults { Fault }
 
 // Returns whether the rules let `user_id` turn one version of a match into another.
 fn is_allowed(user_id: Str, was: Match?, now: Match?) -> Bool {
@@ -11,13 +13,50 @@ fn is_allowed(user_id: Str, was: Match?, now: Match?) -> Bool {
   tx.broken_rule is none
 }
 
-test "a match is between its challenger and someone else" {
-  expect is_allowed("ann", none, Match("ann", "bo"))
-  expect not is_allowed("cy", none, Match("ann", "bo"))
-  expect not is_allowed("ann", none, Match("ann", "ann"))
+fn invited(opponent: Str = "bo", seed: Int = 1) -> Match {
+  Match("ann", opponent, Seeds { sample: seed })
 }
 
-test "only its players change a match" {
-  expect is_allowed("bo", Match("ann", "bo"), none)
-  expect not is_allowed("cy", Match("ann", "bo"), none)
+fn accepted() -> Match {
+  var game = invited()
+  game.accept("bo")
+  game
+}
+
+fn spoiled(percent: Int = 50) -> Match {
+  var game = accepted()
+  game.spoil("ann", [Fault { kind: :typo, column: :depot, percent }])
+  game
+}
+
+test "a match is between its challenger and someone else" {
+  expect is_allowed("ann", none, invited())
+  expect not is_allowed("cy", none, invited())
+  expect not is_allowed("ann", none, invited(opponent: "ann"))
+}
+
+test "nobody makes another player's move" {
+  for player in ["ann", "bo", "cy", ""] {
+    expect is_allowed(player, invited(), none) == (player == "ann" or player == "bo")
+    expect is_allowed(player, invited(), accepted()) == (player == "bo")
+    expect is_allowed(player, accepted(), spoiled()) == (player == "ann")
+  }
+}
+
+test "what has been played can't be taken back" {
+  player = each("ann", "bo")
+  expect not is_allowed(player, invited(), invited(opponent: "cy"))
+  expect not is_allowed(player, invited(), invited(seed: 2))
+  expect not is_allowed(player, accepted(), invited())
+  expect not is_allowed(player, spoiled(), spoiled(percent: 60))
+  expect not is_allowed(player, spoiled(), none)
+}
+
+test "a member who leaves is withdrawn only from their matches that haven't begun" {
+  var state = State {}, tx = saved_state.fake_tx("bo", Moment.epoch())
+  state.matches.put("accepted", accepted())
+  state.matches.put("other", invited(opponent: "cy"))
+  state.matches.put("spoiled", spoiled())
+  state.remove_member(edit tx, "bo")
+  expect state.matches.all().keys() == ["other", "spoiled"]
 }

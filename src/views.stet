@@ -3,17 +3,34 @@
 import json { Json }
 import server/members { Members }
 import ./duel { Match, Phase }
+import ./game/faults { Fault }
+import ./game/parcels { Column, Row }
 
-// A name is none once its player has left.
-pub data MatchView { id: Text, phase: Phase, challenger: Text?, spoiler: Text?, cleaner: Text? }
+// A name is none once its player has left, and a move is none while it's a secret from the viewer.
+pub data MatchView {
+  id: Text,
+  phase: Phase,
+  challenger: Text?,
+  spoiler: Text?,
+  cleaner: Text?,
+  faults: List<Fault>?,
+}
+
 pub MatchView is Json { writes_null = true }
 
-pub fn match_view(id: Str, game: Match, people: Members) -> MatchView {
+pub fn match_view(id: Str, game: Match, viewer: Str, people: Members) -> MatchView {
   MatchView {
     id,
     phase: game.phase(),
     challenger: people.get(game.challenger)?.name,
     spoiler: people.get(game.spoiler)?.name,
     cleaner: people.get(game.cleaner)?.name,
+    faults: game.faults_for(viewer),
   }
+}
+
+pub data TableView is Json { columns: List<Column>, rows: List<List<Text>> }
+
+pub fn table_view(rows: [Row]) -> TableView {
+  TableView { columns: copy Column.all, rows: rows.map(row => copy row.cells[..]) }
 }
