@@ -1,0 +1,160 @@
+// The cleaner's menu of conditional repairs, and what they do to a table. Nothing here is given a
+// clean row or a fault, so a step can only go by what's in the dirty cells.
+import json { Json }
+import time { Date }
+import ./cells
+import ./parcels { Amount, Column, Row, column_count }
+
+pub const max_steps = 20
+pub const max_conditions = 4
+
+pub type Snippet = Text where it.size <= 100
+pub type Needle = Text where 1 <= it.size <= 100
+pub type Number = Decimal(5)
+pub type Divisor = Number where it > 0
+pub type KeyColumns = List<Column> where 1 <= it.size <= column_count
+
+pub data InColumn { column: Column }
+pub data WithText { column: Column, text: Snippet }
+pub data WithNumber { column: Column, number: Number }
+pub data DaysApart { from: Column, to: Column, min: Int, max: Int }
+pub data Replacement { column: Column, find: Needle, text: Snippet }
+pub data Division { column: Column, by: Divisor }
+pub data TwoColumns { column: Column, other: Column }
+pub data MergeKey { on: KeyColumns }
+
+pub type Condition =
+  | equals(WithText)
+  | contains(WithText)
+  | is_number(InColumn)
+  | above(WithNumber)
+  | below(WithNumber)
+  | is_date(InColumn)
+  | days_apart(DaysApart)
+
+pub Condition is Json { tag = :member("test") }
+
+pub type Repair =
+  | trim(InColumn)
+  | lower_case(InColumn)
+  | title_case(InColumn)
+  | replace(Replacement)
+  | set(WithText)
+  | divide(Division)
+  | swap_day_month(InColumn)
+  | swap_columns(TwoColumns)
+  | shift_left(InColumn)
+  | delete_row
+  | merge_duplicates(MergeKey)
+
+pub Repair is Json { tag = :member("do") }
+
+pub type Conditions = List<Condition> where it.size <= max_conditions
+
+// A step repairs the rows that meet every condition in `when`, and none in `unless`.
+pub data Step is Json { when: Conditions = [], unless: Conditions = [], repair: Repair }
+
+pub type Steps = List<Step> where it.size <= max_steps
+
+fn Condition.holds(self, row: Row) -> Bool {
+  match self {
+    :equals(it) => row.get(it.column) == it.text
+    :contains(it) => row.get(it.column).contains(it.text)
+    :is_number(it) => Number.read(row.get(it.column)) is not none
+    :above(it) => Number.read(row.get(it.column)) is some(number) and number > it.number
+    :below(it) => Number.read(row.get(it.column)) is some(number) and number < it.number
+    :is_date(it) => Date.parse(row.get(it.column)) is not none
+    :days_apart(it) => row.days_between(it.from, it.to) is some(days) and it.min <= days <= it.max
+  }
+}
+
+fn Step.picks(self, row: Row) -> Bool {
+  @when.all(condition => condition.holds(row))
+    and not @unless.any(condition => condition.holds(row))
+}
+
+// What a repair does with a row, once it has edited its cells.
+type Fate = stays | goes | merges(key: List<Text>)
+
+fn Repair.apply(self, edit row: Row) -> Fate {
+  match self {
+    :trim(it) => row.set(it.column, row.get(it.column).trim())
+    :lower_case(it) => row.set(it.column, row.get(it.column).lower_ascii())
+    :title_case(it) => row.set(it.column, title_case(row.get(it.column)))
+    :replace(it) => row.set(it.column, replace_first(row.get(it.column), it.find, it.text))
+    :set(it) => row.set(it.column, it.text)
+    :divide(it) => if divided(row.get(it.column), it.by) is some(amount) {
+      row.set(it.column, amount.text())
+    }
+    :swap_day_month(it) => row.set(it.column, cells.swap_day_month(row.get(it.column)))
+    :swap_columns(it) => row.cells.swap(Int(it.column), Int(it.other))
+    :shift_left(it) => shift_left(edit row, it.column)
+    :delete_row => return :goes
+    :merge_duplicates(it) => return :merges(it.on.map(column => copy row.get(column)))
+  }
+
+  :stays
+}
+
+fn title_case(cell: Str) -> Text {
+  var cased = "", starts_word = true
+  for char in cell.chars {
+    cased.push_char(if starts_word { char.upper_ascii() } else { char.lower_ascii() })
+    starts_word = char == ' '
+  }
+
+  cased
+}
+
+// Replacing every match would let twenty steps grow a cell exponentially.
+fn replace_first(cell: Str, find: Str, text: Str) -> Text {
+  (before, some(after)) = cell.cut_text(find) else return cell
+  "{before}{text}{after}"
+}
+
+// Returns none if the cell isn't a number, or the answer is too large to be one.
+fn divided(cell: Str, divisor: Divisor) -> Amount? {
+  Amount.from_ratio((try Number.read(cell)).units, divisor.units, :half_up)
+}
+
+fn shift_left(edit row: Row, into: Column) {
+  row.set(into, "")
+  for at in Int(into) + 1..column_count { row.cells.swap(at - 1, at) }
+}
+
+// For each row that went in, `went_to` has the position in `rows` where it ended up, or none if it
+// was deleted. Rows that were merged share a position.
+pub data Cleaned { rows: List<Row>, went_to: List<Size?> }
+
+pub fn run(steps: [Step], take rows: List<Row>) -> Cleaned {
+  var went_to = List<Size?>()
+  for at in 0..rows.size { went_to.push(at) }
+  for step in steps {
+    next = run_step(step, rows)
+    for edit position in went_to {
+      if position is some(at) { position = next.went_to[at] }
+    }
+
+    rows = next.rows
+  }
+
+  Cleaned { rows, went_to }
+}
+
+fn run_step(step: Step, take dirty: List<Row>) -> Cleaned {
+  var rows = List<Row>(), went_to = List<Size?>(), first_with = Map<List<Text>, Size>()
+  for given in take dirty {
+    var row = given
+    fate = if step.picks(row) { step.repair.apply(edit row) } else { Fate.stays }
+    position: Size? = match take fate {
+      :stays => rows.size
+      :goes => none
+      :merges(key) => first_with.get_or_insert(key, rows.size)
+    }
+
+    if position == some(rows.size) { rows.push(row) }
+    went_to.push(position)
+  }
+
+  Cleaned { rows, went_to }
+}
