@@ -4,6 +4,7 @@ import server/store
 import ./game/faults { Faults, Original, dirty_table, draw_originals }
 import ./game/parcels { Row }
 import ./game/referee { Objection }
+import ./game/steps { Steps }
 
 pub const sample_size = 40
 
@@ -23,6 +24,7 @@ pub type Match {
   seeds: Seeds,
   is_accepted: Bool = false,
   faults: Faults = [],
+  steps: Steps = [],
 }
 
 pub Match is store.Row
@@ -72,6 +74,12 @@ pub fn Match.spoil(edit self, player: Str, wanted: Faults) {
   @faults = wanted
 }
 
+pub fn Match.submit_steps(edit self, player: Str, wanted: Steps) {
+  if player != @cleaner { fail Refusal.not_your_move }
+  @check_phase(:cleaning)
+  @steps = wanted
+}
+
 // Until the faults are in, the sample is clean, and only the spoiler may study it.
 pub fn Match.sample_for(self, player: Str) -> List<Row> {
   claim if succeeds and player != @spoiler { player == @cleaner and not @faults.is_empty() }
@@ -92,6 +100,12 @@ pub fn Match.faults_for(self, player: Str) -> Faults? {
   if player == @spoiler { @faults } else { none }
 }
 
+pub fn Match.steps_for(self, player: Str) -> Steps? {
+  claim if result is not none { player == @cleaner }
+
+  if player == @cleaner { @steps } else { none }
+}
+
 // The next two are for the store's rules, which compare a match before and after a change.
 
 pub fn Match.keeps_its_past(self, earlier: Match) -> Bool {
@@ -104,4 +118,5 @@ pub fn Match.keeps_its_past(self, earlier: Match) -> Bool {
 pub fn Match.has_only_moves_by(self, player: Str, earlier: Match) -> Bool {
   (@is_accepted == earlier.is_accepted or (@role_of(player) is not none and player != @challenger))
     and (@faults == earlier.faults or player == @spoiler)
+    and (@steps == earlier.steps or player == @cleaner)
 }

@@ -159,11 +159,37 @@ test "a match is either withdrawn or spoiled, when both happen at once" with sce
   })
 }
 
+const to_kilograms = `{"steps":[{"repair":{"do":"divide","column":"weight_kg","by":1000}}]}`
+const delete_all = `{"steps":[{"repair":{"do":"delete_row"}}]}`
+
+test "the cleaner can try steps on the sample, and replace their own" with scenarios {
+  with_server(() => {
+    (ann, bo) = (sign_up("ann"), sign_up("bo"))
+    path = arrange(ann, bo, "bo")
+    clean = ann.get("{path}/sample").json_at("rows")
+    expect refusal(bo.post("{path}/preview", `{"steps":[]}`)) == "409 wrong_phase"
+    expect refusal(bo.put("{path}/steps", to_kilograms)) == "409 wrong_phase"
+    _ = ann.post("{path}/faults", all_in_grams)
+
+    expect bo.post("{path}/preview", to_kilograms).json_at("rows") == clean
+    expect bo.post("{path}/preview", delete_all).json_at("went_to.0") == "null"
+    expect bo.get(path).int_at("steps.size") == 0
+
+    expect refusal(ann.put("{path}/steps", delete_all)) == "403 not_your_move"
+    expect bo.put("{path}/steps", delete_all.replace("delete_row", "guess")).status() == 400
+    expect bo.put("{path}/steps", delete_all).status() == 200
+    expect bo.put("{path}/steps", to_kilograms).int_at("steps.size") == 1
+    expect bo.get(path).text_at("steps.0.repair.do") == "divide"
+    expect ann.get(path).json_at("steps") == "null"
+  })
+}
+
 test "anyone can read the rules" with scenarios {
   with_server(() => {
     rules = anonymous().get("/rules")
     expect rules.int_at("columns.size") == 9 and rules.text_at("columns.6.name") == "weight_kg"
     expect rules.json_at("faults.0.columns") == `["ordered","delivered"]`
+    expect rules.int_at("conditions.size") == 7 and rules.int_at("repairs.size") == 11
   })
 }
 
@@ -172,6 +198,8 @@ fn set_up_customer(name: Str) -> Customer {
   (host, rival, friend) = (sign_up(name), sign_up("{name}-rival"), sign_up("{name}-friend"))
   path = arrange(host, rival, "{name}-rival")
   _ = host.post("{path}/faults", all_in_grams)
+  _ = rival.post("{path}/preview", to_kilograms)
+  _ = rival.put("{path}/steps", to_kilograms)
 
   // These two can still be withdrawn, and the second can be accepted.
   _ = arrange(host, friend, "{name}-friend")

@@ -4,20 +4,31 @@ import server/http { Request, Response, SignedIn }
 import server/verbs { Verbs }
 import ./access
 import ./game/faults { Faults }
+import ./game/parcels { Row }
+import ./game/steps { Steps }
 import ./state { database }
-import ./views { TableView }
+import ./views { PreviewView, TableView }
 
 pub fn add_routes(edit router: http.Router<Text>) {
   router.read("GET /matches/:id/sample", sample)
 
   // allow(mass-assignment): every field of a fault is the spoiler's to choose.
   router.write("POST /matches/:id/faults", spoil)
+
+  // allow(mass-assignment): every field of a step is the cleaner's to choose.
+  router.write("PUT /matches/:id/steps", submit_steps)
+
+  // allow(mass-assignment): these steps aren't saved.
+  router.read("POST /matches/:id/preview", preview)
+}
+
+fn sample_rows(player: Str, id: Str) -> List<Row> {
+  game = access.own_match(database.state(), player, id)
+  game.sample_for(player) catch refusal { fail access.explained(refusal) }
 }
 
 fn sample(caller: SignedIn<Text>, id: Str) -> TableView {
-  game = access.own_match(database.state(), caller.id, id)
-  rows = game.sample_for(caller.id) catch refusal { fail access.explained(refusal) }
-  views.table_view(rows)
+  views.table_view(sample_rows(caller.id, id))
 }
 
 data NewFaults is Json { faults: Faults }
@@ -28,4 +39,19 @@ fn spoil(caller: SignedIn<Text>, request: Request, id: Str, new: NewFaults) -> R
       access.make_move(edit state, tx.user_id, id, game => game.spoil(tx.user_id, new.faults))
     http.json_of(200, views.match_view(id, spoiled, tx.user_id, tx.members))
   })
+}
+
+data NewSteps is Json { steps: Steps }
+
+fn submit_steps(caller: SignedIn<Text>, request: Request, id: Str, new: NewSteps) -> Response {
+  database.write(request, caller, (state, tx) => {
+    submitted =
+      access.make_move(edit state, tx.user_id, id, game => game.submit_steps(tx.user_id, new.steps))
+    http.json_of(200, views.match_view(id, submitted, tx.user_id, tx.members))
+  })
+}
+
+// This gives no score, since a cleaner could use one to find the sample's clean values.
+fn preview(caller: SignedIn<Text>, id: Str, new: NewSteps) -> PreviewView {
+  views.preview_view(steps.run(new.steps, sample_rows(caller.id, id)))
 }

@@ -2,6 +2,7 @@
 // would notice if a rule were weakened or removed.
 import ./duel { Seeds }
 import ./game/faults { Fault }
+import ./game/steps { Step }
 
 // Returns whether the rules let `user_id` turn one version of a match into another.
 fn is_allowed(user_id: Str, was: Match?, now: Match?) -> Bool {
@@ -29,6 +30,12 @@ fn spoiled(percent: Int = 50) -> Match {
   game
 }
 
+fn with_steps() -> Match {
+  var game = spoiled()
+  game.submit_steps("bo", [Step { repair: :delete_row }])
+  game
+}
+
 test "a match is between its challenger and someone else" {
   expect is_allowed("ann", none, invited())
   expect not is_allowed("cy", none, invited())
@@ -40,6 +47,7 @@ test "nobody makes another player's move" {
     expect is_allowed(player, invited(), none) == (player == "ann" or player == "bo")
     expect is_allowed(player, invited(), accepted()) == (player == "bo")
     expect is_allowed(player, accepted(), spoiled()) == (player == "ann")
+    expect is_allowed(player, spoiled(), with_steps()) == (player == "bo")
   }
 }
 

@@ -5,6 +5,7 @@ import server/members { Members }
 import ./duel { Match, Phase }
 import ./game/faults { Fault }
 import ./game/parcels { Column, Row }
+import ./game/steps { Cleaned, Step }
 
 // A name is none once its player has left, and a move is none while it's a secret from the viewer.
 pub data MatchView {
@@ -14,6 +15,7 @@ pub data MatchView {
   spoiler: Text?,
   cleaner: Text?,
   faults: List<Fault>?,
+  steps: List<Step>?,
 }
 
 pub MatchView is Json { writes_null = true }
@@ -26,6 +28,7 @@ pub fn match_view(id: Str, game: Match, viewer: Str, people: Members) -> MatchVi
     spoiler: people.get(game.spoiler)?.name,
     cleaner: people.get(game.cleaner)?.name,
     faults: game.faults_for(viewer),
+    steps: game.steps_for(viewer),
   }
 }
 
@@ -33,4 +36,11 @@ pub data TableView is Json { columns: List<Column>, rows: List<List<Text>> }
 
 pub fn table_view(rows: [Row]) -> TableView {
   TableView { columns: copy Column.all, rows: rows.map(row => copy row.cells[..]) }
+}
+
+pub data PreviewView is Json { columns: List<Column>, rows: List<List<Text>>, went_to: List<Size?> }
+
+pub fn preview_view(cleaned: Cleaned) -> PreviewView {
+  TableView { columns, rows } = table_view(cleaned.rows)
+  PreviewView { columns, rows, went_to: cleaned.went_to }
 }
