@@ -1,0 +1,228 @@
+// Compares a cleaned table with its clean original, cell by cell.
+import ./faults { DirtyRow }
+import ./parcels { Column, Row }
+import ./steps { Cleaned }
+
+pub const harm_penalty = 3
+
+fn line_up(parcels: Size, dirty: [DirtyRow], cleaned: Cleaned) -> Bool {
+  cleaned.went_to.size == dirty.size
+    and dirty.all(row => row.origin < parcels)
+    and cleaned.went_to.all(went => if went is some(at) { at < cleaned.rows.size } else { true })
+}
+
+// What became of one parcel: how many rows it had in the dirty table, and the different positions
+// where those ended up.
+data Remains { dirty_rows: Size = 0, positions: List<Size> = [] }
+
+fn remains_of(parcels: Size, dirty: [DirtyRow], cleaned: Cleaned) -> List<Remains> {
+  claim result.size == parcels
+  claim every origin in 0..parcels {
+    every position in result[origin].positions {
+      any at in 0..dirty.size {
+        dirty[at].origin == origin and cleaned.went_to[at] == some(position)
+      }
+    }
+  }
+
+  claim every at in 0..dirty.size {
+    if cleaned.went_to[at] is not none { not result[dirty[at].origin].positions.is_empty() }
+  }
+
+  var remains = List.filled(parcels, Remains {})
+  for at, row in dirty {
+    remains[row.origin].dirty_rows += 1
+    if cleaned.went_to[at] is some(position) { remains[row.origin].positions.push_unique(position) }
+  }
+
+  remains
+}
+
+// Deleting every row of a parcel earns nothing for its duplicates.
+fn Remains.duplicates_removed(self) -> Int {
+  if @positions.is_empty() { 0 } else { @dirty_rows - @positions.size }
+}
+
+// One row of the dirty table, beside where it came from and where it ended up. `cleaned` is none if
+// no row of its parcel is left.
+pub data Followed { clean: Row, dirty: Row, cleaned: Row? }
+
+// A deleted row is followed to another row of the same parcel, if one is left. So deleting a
+// duplicate is as good as merging it, and deleting the better of the two does damage.
+fn follow(clean: [Row], dirty: [DirtyRow], cleaned: Cleaned) -> List<Followed> {
+  require line_up(clean.size, dirty, cleaned)
+  claim result.size == dirty.size
+  claim every at in 0..dirty.size {
+    result[at].clean == clean[dirty[at].origin]
+      and result[at].dirty == dirty[at].row
+      and if cleaned.went_to[at] is some(position) { result[at].cleaned == cleaned.rows[position] }
+  }
+
+  // No row is judged by another parcel's row, unless the steps merged the two.
+  claim every at in 0..dirty.size {
+    if result[at].cleaned is some(last) {
+      any twin in 0..dirty.size {
+        dirty[twin].origin == dirty[at].origin
+          and cleaned.went_to[twin] is some(position)
+          and cleaned.rows[position] == last
+      }
+    } else {
+      every twin in 0..dirty.size {
+        if dirty[twin].origin == dirty[at].origin { cleaned.went_to[twin] is none }
+      }
+    }
+  }
+
+  remains = remains_of(clean.size, dirty, cleaned)
+  var followed = List<Followed>()
+  for at, row in dirty {
+    position = cleaned.went_to[at] else remains[row.origin].positions.first()
+    followed.push(Followed {
+      clean: clean[row.origin],
+      dirty: row.row,
+      cleaned: position.map(it => cleaned.rows[it]),
+    })
+  }
+
+  followed
+}
+
+// The claims' own words for a correct value, which the code doesn't use.
+spec fn started_right(row: Followed, column: Column) -> Bool {
+  row.dirty.cells[Int(column)] == row.clean.cells[Int(column)]
+}
+
+spec fn ended_right(row: Followed, column: Column) -> Bool {
+  row.cleaned is some(last) and last.cells[Int(column)] == row.clean.cells[Int(column)]
+}
+
+// `kept` counts the cells that were right, and still are.
+pub data Tally { kept: Size = 0, rescued: Size = 0, left_wrong: Size = 0, damaged: Size = 0 }
+
+fn tally(rows: [Followed], column: Column) -> Tally {
+  claim result.kept + result.rescued + result.left_wrong + result.damaged == rows.size
+  claim result.rescued
+    == rows.count(row => not started_right(row, column) and ended_right(row, column))
+  claim result.left_wrong
+    == rows.count(row => not started_right(row, column) and not ended_right(row, column))
+  claim result.damaged
+    == rows.count(row => started_right(row, column) and not ended_right(row, column))
+
+  var counts = Tally {}
+  for row in rows {
+    truth = row.clean.get(column)
+    was_right = row.dirty.get(column) == truth
+    is_right = row.cleaned is some(last) and last.get(column) == truth
+    match (was_right, is_right) {
+      (true, true) => counts.kept += 1
+      (false, true) => counts.rescued += 1
+      (false, false) => counts.left_wrong += 1
+      (true, false) => counts.damaged += 1
+    }
+  }
+
+  counts
+}
+
+// `columns` is in the order of `Column.all`.
+pub data Report { columns: List<Tally>, duplicates_removed: Size, duplicates_left: Size }
+
+fn report(rows: [Followed], duplicates_removed: Size, duplicates_left: Size) -> Report {
+  claim result.columns.sum(counts => counts.rescued - 3 * counts.damaged)
+    == Column.all.sum(column => worth(rows, column))
+  claim result.duplicates_removed == duplicates_removed
+  claim result.columns.size == Column.all.size
+  claim every column: Column { result.columns[Int(column)] == tally(rows, column) }
+
+  Report {
+    columns: Column.all.map(column => tally(rows, column)),
+    duplicates_removed,
+    duplicates_left,
+  }
+}
+
+pub fn score(clean: [Row], dirty: [DirtyRow], cleaned: Cleaned) -> Report {
+  require line_up(clean.size, dirty, cleaned)
+  claim result
+    == report(follow(clean, dirty, cleaned), result.duplicates_removed, result.duplicates_left)
+
+  remains = remains_of(clean.size, dirty, cleaned)
+  removed = remains.sum(parcel => parcel.duplicates_removed())
+  report(follow(clean, dirty, cleaned), removed, dirty.size - clean.size - removed)
+}
+
+pub fn Report.total(self) -> Tally {
+  Tally {
+    kept: @columns.sum(counts => counts.kept),
+    rescued: @columns.sum(counts => counts.rescued),
+    left_wrong: @columns.sum(counts => counts.left_wrong),
+    damaged: @columns.sum(counts => counts.damaged),
+  }
+}
+
+// There's no floor at zero, since harm below it would be free.
+pub fn Report.cleaner_points(self) -> Int {
+  claim result == @columns.sum(counts => counts.rescued - 3 * counts.damaged) + @duplicates_removed
+
+  total = @total()
+  total.rescued + @duplicates_removed - harm_penalty * total.damaged
+}
+
+pub fn Report.spoiler_points(self) -> Int { @total().left_wrong + @duplicates_left }
+
+// Two outcomes for the same dirty rows, where the second ends with no cell right that the first
+// has wrong.
+spec fn is_no_better(careless: [Followed], careful: [Followed], column: Column) -> Bool {
+  careless.size == careful.size and every i in 0..careful.size {
+    started_right(careless[i], column) == started_right(careful[i], column)
+      and if ended_right(careless[i], column) { ended_right(careful[i], column) }
+  }
+}
+
+// If such an outcome harms a correct value that the other keeps, it scores at least 3 points less.
+pub proof fn harm_always_costs(
+  careful: [Followed],
+  careless: [Followed],
+  at: Size,
+  harmed: Column,
+  removed: Size,
+  left: Size,
+) {
+  require every column: Column { is_no_better(careless, careful, column) }
+  require at < careful.size and at < careless.size
+  require started_right(careful[at], harmed) and ended_right(careful[at], harmed)
+  require not ended_right(careless[at], harmed)
+  claim if report(careful, removed, left).cleaner_points() returns higher {
+    if report(careless, removed, left).cleaner_points() returns lower { lower <= higher - 3 }
+  }
+
+  prove every column: Column {
+    worth(careless, column) <= worth(careful, column) - if column == harmed { 3 } else { 0 }
+  } by {
+    column_loses(careful, careless, at, column)
+  }
+
+  prove Column.all.sum(column => worth(careless, column))
+      <= Column.all.sum(column => worth(careful, column)) - 3 by {
+    cases harmed
+  }
+}
+
+spec fn worth(rows: [Followed], column: Column) -> Int {
+  rows.count(row => not started_right(row, column) and ended_right(row, column))
+    - 3 * rows.count(row => started_right(row, column) and not ended_right(row, column))
+}
+
+proof fn column_loses(careful: [Followed], careless: [Followed], at: Int, column: Column) {
+  require is_no_better(careless, careful, column)
+  claim worth(careless, column) <= worth(careful, column)
+  claim if 0 <= at < careful.size
+      and started_right(careful[at], column)
+      and ended_right(careful[at], column)
+      and not ended_right(careless[at], column) {
+    worth(careless, column) <= worth(careful, column) - 3
+  }
+
+  last = careful.size - 1
+  if last >= 0 { column_loses(careful[..last], careless[..last], at, column) }
+}

@@ -1,0 +1,154 @@
+import ./examples { changed, parcel }
+import ./faults { Faults, dirty_table, draw_originals, fits }
+import ./steps { InColumn, MergeKey, Repair, Step, Steps, WithText }
+
+fn other_parcel() -> Row {
+  changed(changed(parcel(), :id, "P-10240"), :customer, "Noor Berg")
+}
+
+// Returns the cells rescued, left wrong and damaged, and then the duplicates removed and left.
+fn outcome(clean: [Row], dirty: [(Size, Row)], repairs: [Step]) -> [Int; 5] {
+  rows = dirty.map(((origin, row)) => DirtyRow { origin, row })
+  night = score(clean, rows, steps.run(repairs, rows.map(it => it.row)))
+  total = night.total()
+  expect total.kept + total.rescued + total.left_wrong + total.damaged == 9 * dirty.size
+  [total.rescued, total.left_wrong, total.damaged, night.duplicates_removed, night.duplicates_left]
+}
+
+fn always(take repair: Repair) -> Step { Step { repair } }
+
+fn delete_id(text: Str) -> Step {
+  Step { when: [:equals(WithText { column: :id, text })], repair: :delete_row }
+}
+
+test "only the exact original is right" {
+  dirty: List<(Size, Row)> = [(0, changed(parcel(), :price_usd, "1250"))]
+  set_price = each(("12.50", 1), ("12.5", 0), ("12.50 ", 0))
+  step = always(:set(WithText { column: :price_usd, text: set_price.0 }))
+  expect outcome([parcel()], dirty, [step]) == [set_price.1, 1 - set_price.1, 0, 0, 0]
+}
+
+test "a blanket repair rescues one name and damages another" {
+  dirty: List<(Size, Row)> = [(0, parcel()), (1, changed(other_parcel(), :customer, "NOOR BERG"))]
+  step = always(:title_case(InColumn { column: :customer }))
+  expect outcome([parcel(), other_parcel()], dirty, [step]) == [1, 0, 1, 0, 0]
+}
+
+test "deleting a parcel damages its good cells, and doesn't shift the rows below" {
+  dirty: List<(Size, Row)> = [(0, changed(parcel(), :depot, "leesd")), (1, other_parcel())]
+  expect outcome([parcel(), other_parcel()], dirty, [delete_id("P-10234")]) == [0, 1, 8, 0, 0]
+}
+
+test "merging two parcels damages the cells that are lost" {
+  dirty: List<(Size, Row)> = [(0, parcel()), (1, other_parcel())]
+  step = always(:merge_duplicates(MergeKey { on: [:depot] }))
+  expect outcome([parcel(), other_parcel()], dirty, [step]) == [0, 0, 2, 0, 0]
+}
+
+test "a near-duplicate is cleared by keeping just the right row" {
+  dirty: List<(Size, Row)> = [(0, parcel()), (0, changed(parcel(), :id, "P-10243"))]
+  merge = always(:merge_duplicates(MergeKey { on: [:customer] }))
+  mend = always(:set(WithText { column: :id, text: "P-10234" }))
+  expect outcome([parcel()], dirty, []) == [0, 1, 0, 0, 1]
+  expect outcome([parcel()], dirty, [mend]) == [1, 0, 0, 0, 1]
+  expect outcome([parcel()], dirty, [merge]) == [1, 0, 0, 1, 0]
+  expect outcome([parcel()], dirty, [delete_id("P-10243")]) == [1, 0, 0, 1, 0]
+  expect outcome([parcel()], dirty, [delete_id("P-10234")]) == [0, 1, 1, 1, 0]
+  expect outcome([parcel()], dirty, [always(:delete_row)]) == [0, 1, 17, 0, 1]
+}
+
+test "points can go below zero" {
+  night = Report {
+    columns: [Tally { rescued: 2, left_wrong: 5 }, Tally { kept: 9, rescued: 1, damaged: 4 }],
+    duplicates_removed: 1,
+    duplicates_left: 2,
+  }
+
+  expect night.cleaner_points() == -8 and night.spoiler_points() == 7
+}
+
+// A plain model, in which each surviving row lists the dirty rows that went into it. It only leaves
+// the edits of single rows to the real code.
+data Survivor { row: Row, sources: List<Size> }
+
+fn model_clean(dirty: [DirtyRow], repairs: [Step]) -> List<Survivor> {
+  var survivors = List.filled_by(dirty.size, at => Survivor { row: dirty[at].row, sources: [at] })
+  for step in repairs {
+    probe = Step { ..step, repair: :delete_row }
+    var next = List<Survivor>()
+    for one in survivors {
+      if not steps.run([probe], [one.row]).rows.is_empty() {
+        next.push(one)
+      } else if step.repair is :merge_duplicates(key) {
+        twin = next.find_where(
+          earlier => steps.run([probe], [earlier.row]).rows.is_empty()
+            and key.on.all(column => earlier.row.get(column) == one.row.get(column))
+        )
+        if twin is some(at) { next[at].sources.extend(one.sources) } else { next.push(one) }
+      } else if step.repair is not :delete_row {
+        next.push(Survivor { ..one, row: steps.run([step], [one.row]).rows[0] })
+      }
+    }
+
+    survivors = next
+  }
+
+  survivors
+}
+
+fn model_outcome(clean: [Row], dirty: [DirtyRow], repairs: [Step]) -> [Int; 5] {
+  survivors = model_clean(dirty, repairs)
+  var counts = [0; 5]
+  for origin, truth in clean {
+    family = List.filled_by(dirty.size, at => at).filter(at => dirty[at].origin == origin)
+    first_left = family.first_where(at => survivors.any(one => one.sources.has(at)))
+    for at in family {
+      last = survivors.first_where(one => one.sources.has(at))
+        else survivors.first_where(one => first_left is some(other) and one.sources.has(other))
+      for i, value in truth.cells {
+        was_right = dirty[at].row.cells[i] == value
+        is_right = last is some(one) and one.row.cells[i] == value
+        if not was_right {
+          counts[if is_right { 0 } else { 1 }] += 1
+        } else if not is_right {
+          counts[2] += 1
+        }
+      }
+    }
+
+    rows_left = survivors.count(one => family.any(at => one.sources.has(at)))
+    extra = if rows_left == 0 { family.size - 1 } else { rows_left - 1 }
+    counts[3] += family.size - 1 - extra
+    counts[4] += extra
+  }
+
+  counts
+}
+
+// Generated steps seldom merge or delete just some of the rows, so these are mixed in.
+type Move = any_step(Step) | merge_on(Column) | delete_like(row: u8, column: Column)
+type Moves = List<Move> where it.size <= 6
+
+test "the score agrees with a plain model" (
+  seed: Int,
+  wanted: Faults,
+  copied: Column,
+  moves: Moves,
+) {
+  originals = draw_originals(seed, 0, 8)
+  clean = originals.map(original => original.clean)
+  played: Faults = wanted.filter(fault => fits(fault.kind, fault.column)).first_items(6)
+    + List.filled(2, faults.Fault { kind: :near_duplicate, column: copied, percent: 50 })
+  dirty = dirty_table(originals, played)
+  repairs = moves.map(move => match move {
+    :any_step(step) => step
+    :merge_on(column) => always(:merge_duplicates(MergeKey { on: [column] }))
+    :delete_like(row, column) => Step {
+      when: [:equals(WithText { column, text: dirty[row % dirty.size].row.get(column) })],
+      repair: :delete_row,
+    }
+  })
+
+  real = outcome(clean, dirty.map(it => (it.origin, it.row)), repairs)
+  expect real == model_outcome(clean, dirty, repairs)
+}
