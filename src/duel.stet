@@ -1,20 +1,28 @@
 // One match between two players, and the moves that they may make in it. Its secrets are private
 // fields, so other modules only get them by saying who is asking.
+import time
 import server/store
 import ./game/faults { Faults, Original, dirty_table, draw_originals }
 import ./game/parcels { Row }
 import ./game/referee { Objection }
+import ./game/score { Report }
 import ./game/steps { Steps }
 
 pub const sample_size = 40
+pub const hidden_size = 500
+pub const night_count = 7
+const time_before_first_night = 12h
 
 pub type Role = spoiler | cleaner
-pub type Phase = invited | spoiling | cleaning
+pub type Phase = invited | spoiling | cleaning | finished
 
 pub type Refusal = not_your_move | wrong_phase(Phase) | unfair(Objection)
 
-// Rows aren't stored. They're drawn again from these whenever they're needed.
-pub data Seeds { sample: Int }
+// Rows aren't stored. They're drawn again from these whenever they're needed. They're independent,
+// so the sample tells nothing about the hidden rows.
+pub data Seeds { sample: Int, hidden: Int }
+
+pub data Night { at: Moment, report: Report }
 
 // The players are members' ids.
 pub type Match {
@@ -25,6 +33,8 @@ pub type Match {
   is_accepted: Bool = false,
   faults: Faults = [],
   steps: Steps = [],
+  pub readonly nights: List<Night> = [],
+  pub readonly next_night: Moment? = none,
 }
 
 pub Match is store.Row
@@ -39,7 +49,9 @@ pub fn Match.role_of(self, member: Str) -> Role? {
 }
 
 pub fn Match.phase(self) -> Phase {
-  if not @is_accepted { :invited } else if @faults.is_empty() { :spoiling } else { :cleaning }
+  if not @is_accepted { return :invited }
+  if @faults.is_empty() { return :spoiling }
+  if @nights.size < night_count { :cleaning } else { :finished }
 }
 
 // Until the faults are in, either player may withdraw.
@@ -57,7 +69,7 @@ pub fn Match.accept(edit self, player: Str) {
 
 fn Match.sample_originals(self) -> List<Original> { draw_originals(@seeds.sample, 0, sample_size) }
 
-pub fn Match.spoil(edit self, player: Str, wanted: Faults) {
+pub fn Match.spoil(edit self, player: Str, wanted: Faults, now: Moment) {
   claim succeeds
     == (player == old @spoiler
       and (old self).phase() is :spoiling
@@ -72,10 +84,38 @@ pub fn Match.spoil(edit self, player: Str, wanted: Faults) {
   @check_phase(:spoiling)
   if referee.objection(@sample_originals(), wanted) is some(why) { fail Refusal.unfair(why) }
   @faults = wanted
+  @next_night = first_night(now)
 }
 
-pub fn Match.submit_steps(edit self, player: Str, wanted: Steps) {
+// A spoiler who moves just before midnight can't cost the cleaner a night.
+fn first_night(spoiled_at: Moment) -> Moment {
+  time.date(spoiled_at + time_before_first_night).start_of_day() + 24h
+}
+
+// Each night has new hidden rows, so earlier reports can't be used to single out a row.
+fn Match.night_report(self, night: Size) -> Report {
+  originals = draw_originals(@seeds.hidden, night, hidden_size)
+  dirty = dirty_table(originals, @faults)
+  cleaned = steps.run(@steps, dirty.map(it => it.row))
+  score.score(originals.map(original => original.clean), dirty, cleaned)
+}
+
+// Plays every night that has come, including any that the server slept through.
+pub fn Match.play_due_nights(edit self, now: Moment) {
+  claim @nights.size >= (old @nights).size and @nights[..(old @nights).size] == old @nights
+  claim if @next_night is some(at) { now < at }
+
+  while @next_night is some(at) and at <= now {
+    @nights.push(Night { at, report: @night_report(@nights.size) })
+    @next_night = if @nights.size < night_count { at + 24h } else { none }
+  }
+}
+
+pub fn Match.submit_steps(edit self, player: Str, wanted: Steps, now: Moment) {
   if player != @cleaner { fail Refusal.not_your_move }
+
+  // The nightly job may be late, and a night that has come belongs to the old steps.
+  @play_due_nights(now)
   @check_phase(:cleaning)
   @steps = wanted
 }
@@ -106,17 +146,24 @@ pub fn Match.steps_for(self, player: Str) -> Steps? {
   if player == @cleaner { @steps } else { none }
 }
 
-// The next two are for the store's rules, which compare a match before and after a change.
+// The rest are for the store's rules, which compare a match before and after a change.
 
 pub fn Match.keeps_its_past(self, earlier: Match) -> Bool {
   (@challenger, @spoiler, @cleaner) == (earlier.challenger, earlier.spoiler, earlier.cleaner)
     and @seeds == earlier.seeds
     and (@is_accepted or not earlier.is_accepted)
     and (@faults == earlier.faults or earlier.faults.is_empty())
+    and @nights.first_items(earlier.nights.size) == earlier.nights
 }
 
 pub fn Match.has_only_moves_by(self, player: Str, earlier: Match) -> Bool {
   (@is_accepted == earlier.is_accepted or (@role_of(player) is not none and player != @challenger))
     and (@faults == earlier.faults or player == @spoiler)
     and (@steps == earlier.steps or player == @cleaner)
+}
+
+pub fn Match.is_on_schedule(self, earlier: Match, now: Moment) -> Bool {
+  @nights.size <= night_count
+    and (@nights.size == earlier.nights.size or @nights.last() is some(night) and night.at <= now)
+    and (@steps == earlier.steps or @next_night is some(at) and now < at)
 }

@@ -3,7 +3,10 @@ import json
 import tasks
 import server/access_test { Customer }
 import server/request_search
-import server/scenarios { Reply, TestClient, anonymous, as_user, day, kill, start, wait }
+import server/scenarios {
+  Reply, TestClient, anonymous, as_user, becomes_true, day, kill, move_clock, power_loss, start,
+  wait,
+}
 
 fn with_server(scenario: fn()) { scenarios.run(main, scenario) }
 
@@ -181,6 +184,73 @@ test "the cleaner can try steps on the sample, and replace their own" with scena
     expect bo.put("{path}/steps", to_kilograms).int_at("steps.size") == 1
     expect bo.get(path).text_at("steps.0.repair.do") == "divide"
     expect ann.get(path).json_at("steps") == "null"
+  })
+}
+
+// Scenes start on 1 March at 09:00, so this match's first night is 15 hours away.
+fn spoiled_match(ann: TestClient, bo: TestClient) -> Text {
+  path = arrange(ann, bo, "bo")
+  expect ann.post("{path}/faults", all_in_grams).text_at("next_night") == "2027-03-02T00:00:00.000Z"
+  path
+}
+
+fn skip_ahead(time: Duration) {
+  move_clock(time)
+  wait(5s)  // The nightly job notices within 2 s.
+}
+
+// Each night's cells rescued, left wrong and damaged, and the cleaner's points.
+fn reports(player: TestClient, path: Str) -> List<[Int; 4]> {
+  reply = player.get("{path}/nights")
+  List.filled_by(reply.int_at("nights.size"), i => [
+    reply.int_at("nights.{i}.cells.rescued"),
+    reply.int_at("nights.{i}.cells.left_wrong"),
+    reply.int_at("nights.{i}.cells.damaged"),
+    reply.int_at("nights.{i}.cleaner_points"),
+  ])
+}
+
+test "each night scores the steps that were in at midnight" with scenarios {
+  with_server(() => {
+    (ann, bo) = (sign_up("ann"), sign_up("bo"))
+    path = spoiled_match(ann, bo)
+    skip_ahead(14h)
+    expect reports(bo, path).is_empty()
+    skip_ahead(1h)
+    _ = bo.put("{path}/steps", delete_all)
+    skip_ahead(day)
+    _ = bo.put("{path}/steps", to_kilograms)
+    skip_ahead(day)
+    expect reports(bo, path) == [[0, 500, 0, 0], [0, 500, 4_000, -12_000], [500, 0, 0, 500]]
+    expect ann.get("{path}/nights").int_at("nights.2.columns.weight_kg.rescued") == 500
+
+    // The server is down for the rest of the week.
+    power_loss()
+    move_clock(day * 10)
+    start([])
+    expect refusal(bo.put("{path}/steps", delete_all)) == "409 wrong_phase"
+    wait(5s)
+    expect reports(ann, path)[2..] == List.filled(5, [500, 0, 0, 500])
+    expect ann.get(path).text_at("phase") == "finished"
+  })
+}
+
+test "whatever fails around midnight, the night is scored once, with the old steps" with scenarios {
+  set_time_limit(5m)
+  with_server(() => {
+    (ann, bo) = (sign_up("ann"), sign_up("bo"))
+    path = spoiled_match(ann, bo)
+    _ = bo.put("{path}/steps", to_kilograms)
+    late = simulate(() => {
+      move_clock(15h)
+      tasks.all(() => bo.put("{path}/steps", delete_all), () => wait(3s)).0
+    })
+
+    expect becomes_true(5m, () => not reports(ann, path).is_empty())
+    expect reports(ann, path) == [[500, 0, 0, 500]]
+    if late.end is :status(200) {
+      expect bo.get(path).text_at("steps.0.repair.do") == "delete_row"
+    }
   })
 }
 

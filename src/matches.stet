@@ -40,7 +40,7 @@ fn challenge(caller: SignedIn<Text>, request: Request, wanted: Challenge) -> Res
       )
     }
 
-    seeds = Seeds { sample: Random.below(Int.max_value()) }
+    seeds = Seeds { sample: Random.below(Int.max_value()), hidden: Random.below(Int.max_value()) }
     (id, game) = (tx.new_id(), Match(tx.user_id, opponent.id, seeds))
     state.matches.insert(id, game)
     Created(views.match_view(id, game, tx.user_id, tx.members)).respond()

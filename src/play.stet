@@ -1,16 +1,19 @@
-// The routes that play a match.
+// The routes that play a match, and the job that scores its nights.
 import json { Json }
 import server/http { Request, Response, SignedIn }
+import server/jobs
+import server/saved_state { Tx }
 import server/verbs { Verbs }
 import ./access
 import ./game/faults { Faults }
 import ./game/parcels { Row }
 import ./game/steps { Steps }
-import ./state { database }
-import ./views { PreviewView, TableView }
+import ./state { State, database }
+import ./views { NightsView, PreviewView, TableView }
 
 pub fn add_routes(edit router: http.Router<Text>) {
   router.read("GET /matches/:id/sample", sample)
+  router.read("GET /matches/:id/nights", nights)
 
   // allow(mass-assignment): every field of a fault is the spoiler's to choose.
   router.write("POST /matches/:id/faults", spoil)
@@ -20,6 +23,10 @@ pub fn add_routes(edit router: http.Router<Text>) {
 
   // allow(mass-assignment): these steps aren't saved.
   router.read("POST /matches/:id/preview", preview)
+
+  router.background(
+    () => jobs.when_due(database, state => state.matches.times(it => it.night), play_night)
+  )
 }
 
 fn sample_rows(player: Str, id: Str) -> List<Row> {
@@ -31,12 +38,20 @@ fn sample(caller: SignedIn<Text>, id: Str) -> TableView {
   views.table_view(sample_rows(caller.id, id))
 }
 
+fn nights(caller: SignedIn<Text>, id: Str) -> NightsView {
+  views.nights_view(access.own_match(database.state(), caller.id, id))
+}
+
 data NewFaults is Json { faults: Faults }
 
 fn spoil(caller: SignedIn<Text>, request: Request, id: Str, new: NewFaults) -> Response {
   database.write(request, caller, (state, tx) => {
-    spoiled =
-      access.make_move(edit state, tx.user_id, id, game => game.spoil(tx.user_id, new.faults))
+    spoiled = access.make_move(
+      edit state,
+      tx.user_id,
+      id,
+      game => game.spoil(tx.user_id, new.faults, tx.now),
+    )
     http.json_of(200, views.match_view(id, spoiled, tx.user_id, tx.members))
   })
 }
@@ -45,8 +60,12 @@ data NewSteps is Json { steps: Steps }
 
 fn submit_steps(caller: SignedIn<Text>, request: Request, id: Str, new: NewSteps) -> Response {
   database.write(request, caller, (state, tx) => {
-    submitted =
-      access.make_move(edit state, tx.user_id, id, game => game.submit_steps(tx.user_id, new.steps))
+    submitted = access.make_move(
+      edit state,
+      tx.user_id,
+      id,
+      game => game.submit_steps(tx.user_id, new.steps, tx.now),
+    )
     http.json_of(200, views.match_view(id, submitted, tx.user_id, tx.members))
   })
 }
@@ -54,4 +73,9 @@ fn submit_steps(caller: SignedIn<Text>, request: Request, id: Str, new: NewSteps
 // This gives no score, since a cleaner could use one to find the sample's clean values.
 fn preview(caller: SignedIn<Text>, id: Str, new: NewSteps) -> PreviewView {
   views.preview_view(steps.run(new.steps, sample_rows(caller.id, id)))
+}
+
+fn play_night(edit state: State, edit tx: Tx, id: Str) {
+  is_found = state.matches.update(id, game => game.play_due_nights(tx.now))
+  if not is_found { panic("a match that's due is there") }
 }

@@ -8,6 +8,7 @@ pub data MatchIndexes {
   player: store.Index<Text>,
   pair: store.Index<(Text, Text)>,
   open_challenge: store.Index<Text>,
+  night: store.Due,
 }
 
 pub MatchIndexes is store.Indexes<Text, Match> {
@@ -15,7 +16,8 @@ pub MatchIndexes is store.Indexes<Text, Match> {
     @player.add(game.spoiler)
     @player.add(game.cleaner)
     @pair.add(pair_key(game.spoiler, game.cleaner))
-    @open_challenge.add(game.challenger)
+    if game.phase() is not :finished { @open_challenge.add(game.challenger) }
+    @night.add(game.next_night)
   }
 }
 
@@ -75,5 +77,12 @@ pub State is saved_state.Stored {
     })
 
     tx.guard_rule("what has been played can't be taken back", past_is_kept)
+
+    on_schedule = matches.all_changes(before.matches, (_, was, now) => match (was, now) {
+      (some(earlier), some(game)) => game.is_on_schedule(earlier, tx.now)
+      _ => true
+    })
+
+    tx.guard_rule("no night is played early, and no steps come in late", on_schedule)
   }
 }

@@ -5,8 +5,8 @@ import ./game/faults { Fault }
 import ./game/steps { Step }
 
 // Returns whether the rules let `user_id` turn one version of a match into another.
-fn is_allowed(user_id: Str, was: Match?, now: Match?) -> Bool {
-  var before = State {}, tx = saved_state.fake_tx(user_id, Moment.epoch())
+fn is_allowed(user_id: Str, was: Match?, now: Match?, hours: Int = 0) -> Bool {
+  var before = State {}, tx = saved_state.fake_tx(user_id, Moment.epoch() + 1h * hours)
   if was is some(game) { before.matches.put("m", game) }
   var after = copy before
   if now is some(game) { after.matches.put("m", game) } else { after.matches.remove("m") }
@@ -15,7 +15,7 @@ fn is_allowed(user_id: Str, was: Match?, now: Match?) -> Bool {
 }
 
 fn invited(opponent: Str = "bo", seed: Int = 1) -> Match {
-  Match("ann", opponent, Seeds { sample: seed })
+  Match("ann", opponent, Seeds { sample: 1, hidden: seed })
 }
 
 fn accepted() -> Match {
@@ -26,13 +26,18 @@ fn accepted() -> Match {
 
 fn spoiled(percent: Int = 50) -> Match {
   var game = accepted()
-  game.spoil("ann", [Fault { kind: :typo, column: :depot, percent }])
+  game.spoil("ann", [Fault { kind: :typo, column: :depot, percent }], Moment.epoch())
   game
 }
 
 fn with_steps() -> Match {
   var game = spoiled()
-  game.submit_steps("bo", [Step { repair: :delete_row }])
+  game.submit_steps("bo", [Step { repair: :delete_row }], Moment.epoch())
+  game
+}
+
+fn after_one_night(take game: Match) -> Match {
+  game.play_due_nights(Moment.epoch() + 24h)
   game
 }
 
@@ -58,6 +63,14 @@ test "what has been played can't be taken back" {
   expect not is_allowed(player, accepted(), invited())
   expect not is_allowed(player, spoiled(), spoiled(percent: 60))
   expect not is_allowed(player, spoiled(), none)
+  expect not is_allowed(player, after_one_night(spoiled()), spoiled())
+}
+
+test "no night is played early, and no steps come in late" {
+  expect is_allowed("", spoiled(), after_one_night(spoiled()), hours: 24)
+  expect not is_allowed("", spoiled(), after_one_night(spoiled()), hours: 23)
+  expect is_allowed("bo", spoiled(), with_steps(), hours: 23)
+  expect not is_allowed("bo", spoiled(), with_steps(), hours: 24)
 }
 
 test "a member who leaves is withdrawn only from their matches that haven't begun" {

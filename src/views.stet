@@ -2,9 +2,10 @@
 // Match isn't sent by accident.
 import json { Json }
 import server/members { Members }
-import ./duel { Match, Phase }
+import ./duel { Match, Night, Phase }
 import ./game/faults { Fault }
 import ./game/parcels { Column, Row }
+import ./game/score { Tally }
 import ./game/steps { Cleaned, Step }
 
 // A name is none once its player has left, and a move is none while it's a secret from the viewer.
@@ -16,6 +17,7 @@ pub data MatchView {
   cleaner: Text?,
   faults: List<Fault>?,
   steps: List<Step>?,
+  next_night: Moment?,
 }
 
 pub MatchView is Json { writes_null = true }
@@ -29,6 +31,7 @@ pub fn match_view(id: Str, game: Match, viewer: Str, people: Members) -> MatchVi
     cleaner: people.get(game.cleaner)?.name,
     faults: game.faults_for(viewer),
     steps: game.steps_for(viewer),
+    next_night: game.next_night,
   }
 }
 
@@ -43,4 +46,41 @@ pub data PreviewView is Json { columns: List<Column>, rows: List<List<Text>>, we
 pub fn preview_view(cleaned: Cleaned) -> PreviewView {
   TableView { columns, rows } = table_view(cleaned.rows)
   PreviewView { columns, rows, went_to: cleaned.went_to }
+}
+
+pub data CellCounts { kept: Int, rescued: Int, left_wrong: Int, damaged: Int }
+
+pub data NightView {
+  at: Moment,
+  cells: CellCounts,
+  duplicates_removed: Int,
+  duplicates_left: Int,
+  cleaner_points: Int,
+  spoiler_points: Int,
+  columns: Map<Text, CellCounts>,
+}
+
+pub data NightsView is Json { nights: List<NightView> }
+
+pub fn nights_view(game: Match) -> NightsView { NightsView { nights: game.nights.map(night_view) } }
+
+fn night_view(night: Night) -> NightView {
+  report = night.report
+  NightView {
+    at: night.at,
+    cells: cell_counts(report.total()),
+    duplicates_removed: report.duplicates_removed,
+    duplicates_left: report.duplicates_left,
+    cleaner_points: report.cleaner_points(),
+    spoiler_points: report.spoiler_points(),
+    columns: Map.of(
+      Column.all,
+      column => (copy column.name, cell_counts(report.columns[Int(column)])),
+    ),
+  }
+}
+
+fn cell_counts(tally: Tally) -> CellCounts {
+  Tally { kept, rescued, left_wrong, damaged } = tally
+  CellCounts { kept, rescued, left_wrong, damaged }
 }

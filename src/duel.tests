@@ -1,0 +1,41 @@
+import ./game/faults { Fault }
+import ./game/steps { Division, Step }
+
+fn hour(hours: Int) -> Moment { Moment.epoch() + 1h * hours }
+
+// Ann has put `percent` of the weights in grams, and the first night is at hour 24.
+fn in_grams(percent: Int = 100) -> Match {
+  var game = Match("ann", "bo", Seeds { sample: 1, hidden: 2 })
+  game.accept("bo")
+  game.spoil("ann", [Fault { kind: :in_grams, column: :weight_kg, percent }], hour(0))
+  game
+}
+
+fn to_kilograms() -> Steps {
+  [Step { repair: :divide(Division { column: :weight_kg, by: 1000 }) }]
+}
+
+test "the first night is the first midnight that's over 12 hours away" {
+  expect first_night(hour(12) - 1ms) == hour(24)
+  expect first_night(hour(12)) == hour(48)
+  expect first_night(hour(24) - 1ms) == hour(48)
+}
+
+test "steps that come at midnight are too late for that night, even if it hasn't been played" {
+  var on_time = in_grams(), late = in_grams()
+  on_time.submit_steps("bo", to_kilograms(), hour(24) - 1ms)
+  late.submit_steps("bo", to_kilograms(), hour(24))
+  on_time.play_due_nights(hour(48))
+  late.play_due_nights(hour(48))
+  expect on_time.nights.map(night => night.report.total().rescued) == [500, 500]
+  expect late.nights.map(night => night.report.total().rescued) == [0, 500]
+}
+
+test "there are seven nights, on different rows, however late they're played" {
+  var game = in_grams(percent: 50)
+  expect game.submit_steps("bo", to_kilograms(), hour(24 * 7)) fails :wrong_phase(:finished)
+  game.play_due_nights(hour(1_000_000))
+  expect game.nights.map(night => night.at) == List.filled_by(7, day => hour(24 * (day + 1)))
+  expect game.next_night is none
+  expect game.nights.any(night => night.report != game.nights[0].report)
+}
