@@ -16,6 +16,8 @@ const time_before_first_night = 12h
 pub type Role = spoiler | cleaner
 pub type Phase = invited | spoiling | cleaning | finished
 
+pub type Winner = spoiler | cleaner | draw
+
 pub type Refusal = not_your_move | wrong_phase(Phase) | unfair(Objection)
 
 // Rows aren't stored. They're drawn again from these whenever they're needed. They're independent,
@@ -40,8 +42,18 @@ pub type Match {
 pub Match is store.Row
 pub Match is Equal
 
-pub fn Match.new(challenger: Str, opponent: Str, seeds: Seeds) -> Match {
-  Match { challenger, spoiler: challenger, cleaner: opponent, seeds }
+// `previous` is the last match between the same two players. If there's none, the challenger
+// spoils.
+pub fn Match.new(challenger: Str, opponent: Str, previous: Match?, seeds: Seeds) -> Match {
+  claim (result.spoiler, result.cleaner) == (challenger, opponent)
+    or (result.spoiler, result.cleaner) == (opponent, challenger)
+  claim if previous is some(last) and challenger != opponent { result.spoiler != last.spoiler }
+
+  if previous is some(last) and last.spoiler == challenger {
+    Match { challenger, spoiler: opponent, cleaner: challenger, seeds }
+  } else {
+    Match { challenger, spoiler: challenger, cleaner: opponent, seeds }
+  }
 }
 
 pub fn Match.role_of(self, member: Str) -> Role? {
@@ -135,15 +147,34 @@ pub fn Match.sample_for(self, player: Str) -> List<Row> {
 }
 
 pub fn Match.faults_for(self, player: Str) -> Faults? {
-  claim if result is not none { player == @spoiler }
+  claim if result is not none {
+    player == @spoiler or (player == @cleaner and @nights.size >= 7)
+  }
 
-  if player == @spoiler { @faults } else { none }
+  if @may_see_moves(player, :spoiler) { @faults } else { none }
 }
 
 pub fn Match.steps_for(self, player: Str) -> Steps? {
-  claim if result is not none { player == @cleaner }
+  claim if result is not none {
+    player == @cleaner or (player == @spoiler and @nights.size >= 7)
+  }
 
-  if player == @cleaner { @steps } else { none }
+  if @may_see_moves(player, :cleaner) { @steps } else { none }
+}
+
+fn Match.may_see_moves(self, player: Str, made_by: Role) -> Bool {
+  @role_of(player) is some(role) and (role == made_by or @phase() is :finished)
+}
+
+// Every night counts, so a later one can't wipe out the cost of harm.
+pub fn Match.cleaner_points(self) -> Int { @nights.sum(night => night.report.cleaner_points()) }
+
+pub fn Match.spoiler_points(self) -> Int { @nights.sum(night => night.report.spoiler_points()) }
+
+pub fn Match.winner(self) -> Winner? {
+  if @phase() is not :finished { return none }
+  lead = @cleaner_points() - @spoiler_points()
+  if lead > 0 { :cleaner } else if lead < 0 { :spoiler } else { :draw }
 }
 
 // The rest are for the store's rules, which compare a match before and after a change.

@@ -5,7 +5,7 @@ fn hour(hours: Int) -> Moment { Moment.epoch() + 1h * hours }
 
 // Ann has put `percent` of the weights in grams, and the first night is at hour 24.
 fn in_grams(percent: Int = 100) -> Match {
-  var game = Match("ann", "bo", Seeds { sample: 1, hidden: 2 })
+  var game = Match("ann", "bo", none, Seeds { sample: 1, hidden: 2 })
   game.accept("bo")
   game.spoil("ann", [Fault { kind: :in_grams, column: :weight_kg, percent }], hour(0))
   game
@@ -38,4 +38,22 @@ test "there are seven nights, on different rows, however late they're played" {
   expect game.nights.map(night => night.at) == List.filled_by(7, day => hour(24 * (day + 1)))
   expect game.next_night is none
   expect game.nights.any(night => night.report != game.nights[0].report)
+}
+
+test "the winner has more points over the whole week" {
+  (idle_nights, winner) = each((3, Winner.cleaner), (4, Winner.spoiler))
+  var game = in_grams()
+  game.submit_steps("bo", to_kilograms(), hour(24 * idle_nights))
+  game.play_due_nights(hour(24 * 6))
+  expect game.winner() is none
+  game.play_due_nights(hour(24 * 7))
+  expect game.spoiler_points() == 500 * idle_nights
+  expect game.cleaner_points() == 500 * (7 - idle_nights)
+  expect game.winner() == winner
+}
+
+test "equal points are a draw" {
+  report = Report { columns: [], duplicates_removed: 1, duplicates_left: 1 }
+  game = Match { ..in_grams(), nights: List.filled(7, Night { at: hour(0), report }) }
+  expect game.winner() == :draw
 }

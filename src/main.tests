@@ -7,6 +7,7 @@ import server/scenarios {
   Reply, TestClient, anonymous, as_user, becomes_true, day, kill, move_clock, power_loss, start,
   wait,
 }
+import server/two_worlds
 
 fn with_server(scenario: fn()) { scenarios.run(main, scenario) }
 
@@ -251,6 +252,62 @@ test "whatever fails around midnight, the night is scored once, with the old ste
     if late.end is :status(200) {
       expect bo.get(path).text_at("steps.0.repair.do") == "delete_row"
     }
+  })
+}
+
+test "a finished match shows both sides' moves, and the next one swaps the roles" with scenarios {
+  with_server(() => {
+    (ann, bo) = (sign_up("ann"), sign_up("bo"))
+    path = spoiled_match(ann, bo)
+    _ = bo.put("{path}/steps", to_kilograms)
+    skip_ahead(day * 6)
+    expect bo.get(path).json_at("faults") == "null" and ann.get(path).json_at("steps") == "null"
+    expect refusal(challenge(ann, "bo")) == "409 match_open"
+
+    skip_ahead(day)
+    for reply in [ann.get(path), bo.get(path)] {
+      expect reply.text_at("winner") == "cleaner" and reply.int_at("cleaner_points") == 3_500
+      expect reply.int_at("faults.size") == 1 and reply.int_at("steps.size") == 1
+    }
+
+    // A match that's withdrawn isn't a turn.
+    second = challenge(bo, "ann")
+    expect second.text_at("spoiler") == "bo"
+    _ = ann.delete("/matches/{second.text_at("id")}")
+    again = arrange(ann, bo, "bo")
+    expect bo.post("{again}/faults", all_in_grams).status() == 200
+
+    skip_ahead(day * 8)
+    expect challenge(bo, "ann").text_at("spoiler") == "ann"
+  })
+}
+
+test "a match plays out after a player has left" with scenarios {
+  with_server(() => {
+    (ann, bo) = (sign_up("ann"), sign_up("bo"))
+    path = spoiled_match(ann, bo)
+    expect bo.delete("/me").status() == 204
+    skip_ahead(day * 7)
+    over = ann.get(path)
+    expect over.text_at("winner") == "spoiler" and over.json_at("cleaner") == "null"
+
+    // Taking the name doesn't take over the match.
+    newcomer = sign_up("bo")
+    for part in ["", "/sample", "/nights"] { expect newcomer.get("{path}{part}").status() == 404 }
+  })
+}
+
+// This runs in two worlds, and fails if an outsider is sent anything different by any route.
+test "nobody else can tell which steps the cleaner has in before the night" with scenarios {
+  two_worlds.run(with_server, worlds => {
+    (ann, bo, cy) = (sign_up("ann"), sign_up("bo"), sign_up("cy"))
+    path = spoiled_match(ann, bo)
+    _ = worlds.secretly_either(
+      owner: bo,
+      outsiders: [ann, cy, anonymous()],
+      () => bo.put("{path}/steps", to_kilograms),
+      () => bo.put("{path}/steps", delete_all),
+    )
   })
 }
 

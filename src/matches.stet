@@ -29,8 +29,9 @@ fn challenge(caller: SignedIn<Text>, request: Request, wanted: Challenge) -> Res
       fail error.new(422, "you can't play against yourself", code: "own_name")
     }
 
-    if state.latest_match_between(tx.user_id, opponent.id) is not none {
-      fail error.conflict("you two already have a match", code: "match_open")
+    previous = state.latest_match_between(tx.user_id, opponent.id)
+    if previous is some(last) and last.phase() is not :finished {
+      fail error.conflict("you two already have a match that isn't over", code: "match_open")
     }
 
     if state.matches.count_by(it => it.open_challenge, tx.user_id) >= max_open_challenges {
@@ -41,7 +42,7 @@ fn challenge(caller: SignedIn<Text>, request: Request, wanted: Challenge) -> Res
     }
 
     seeds = Seeds { sample: Random.below(Int.max_value()), hidden: Random.below(Int.max_value()) }
-    (id, game) = (tx.new_id(), Match(tx.user_id, opponent.id, seeds))
+    (id, game) = (tx.new_id(), Match(tx.user_id, opponent.id, previous, seeds))
     state.matches.insert(id, game)
     Created(views.match_view(id, game, tx.user_id, tx.members)).respond()
   })

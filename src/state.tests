@@ -15,7 +15,7 @@ fn is_allowed(user_id: Str, was: Match?, now: Match?, hours: Int = 0) -> Bool {
 }
 
 fn invited(opponent: Str = "bo", seed: Int = 1) -> Match {
-  Match("ann", opponent, Seeds { sample: 1, hidden: seed })
+  Match("ann", opponent, none, Seeds { sample: 1, hidden: seed })
 }
 
 fn accepted() -> Match {

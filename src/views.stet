@@ -2,7 +2,7 @@
 // Match isn't sent by accident.
 import json { Json }
 import server/members { Members }
-import ./duel { Match, Night, Phase }
+import ./duel { Match, Night, Phase, Winner }
 import ./game/faults { Fault }
 import ./game/parcels { Column, Row }
 import ./game/score { Tally }
@@ -18,6 +18,9 @@ pub data MatchView {
   faults: List<Fault>?,
   steps: List<Step>?,
   next_night: Moment?,
+  cleaner_points: Int,
+  spoiler_points: Int,
+  winner: Winner?,
 }
 
 pub MatchView is Json { writes_null = true }
@@ -32,6 +35,9 @@ pub fn match_view(id: Str, game: Match, viewer: Str, people: Members) -> MatchVi
     faults: game.faults_for(viewer),
     steps: game.steps_for(viewer),
     next_night: game.next_night,
+    cleaner_points: game.cleaner_points(),
+    spoiler_points: game.spoiler_points(),
+    winner: game.winner(),
   }
 }
 
