@@ -1,4 +1,5 @@
-// Runs the built server, with real sockets and files.
+// Runs the built server, with real sockets and files, on the largest faults and steps that it
+// takes. Nights need a clock that can be moved, so src/main.tests has those.
 import exec
 import json { Json }
 import settings
@@ -8,6 +9,8 @@ import web
 data Login is Json { name: Text, password: Text }
 data Joined is Json { token: Text }
 data Started is Json { id: Text }
+data Table is Json { rows: List<List<Text>> }
+data Submitted is Json { steps: List<json.RawJson> }
 
 // Starts the server, and waits until it says that it's ready.
 fn start() -> exec.Child {
@@ -26,11 +29,58 @@ fn join(url: Url, name: Str) -> web.Client {
   api
 }
 
+fn repeated(item: Str, count: Size) -> Text { List.filled(count, item).join(",") }
+
+// Eight faults can't all be sure to strike a sample, so this tries new matches until they do.
+fn spoiled_match(ann: web.Client, bob: web.Client) -> Text {
+  fault = `{"kind":"near_duplicate","column":"customer","percent":12}`
+  faults: Text = "\{\"faults\":[{repeated(fault, 8)}]}"
+  for _ in 0..20 {
+    id = ann.post_json<Started>("/matches", `{"opponent":"bob"}`).id
+    _ = bob.post("/matches/{id}/accept", :json("\{}"))
+    _ = ann.post("/matches/{id}/faults", :json(faults)) catch e {
+      if e.status != 422 { fail e }
+      _ = ann.request("/matches/{id}", web.Request { method: "DELETE" })
+      continue
+    }
+
+    return id
+  }
+
+  panic("the faults were always refused")
+}
+
+// Every condition is tested, and every step lengthens every name.
+fn longest_steps() -> Text {
+  text = `\u0001`.repeat(100)
+  when = repeated(`{"test":"is_date","column":"ordered"}`, 4)
+  unless = repeated(`{"test":"equals","column":"id","text":"TEXT"}`.replace("TEXT", text), 4)
+  repair =
+    `{"do":"replace","column":"customer","find":" ","text":"TEXT"}`.replace("TEXT", " {text[6..]}")
+  step = "\{\"when\":[{when}],\"unless\":[{unless}],\"repair\":{repair}}"
+  "\{\"steps\":[{repeated(step, 20)}]}"
+}
+
 fn main() {
   url = settings.url("URL") else panic("URL isn't set")
+  var server = start()
+  (ann, bob) = (join(url, "ann"), join(url, "bob"))
+  id = spoiled_match(ann, bob)
+  sample = bob.get_json<Table>("/matches/{id}/sample")
+  if sample.rows.size < 48 { panic("a fault left no trace") }
+
+  preview = bob.post_json<Table>("/matches/{id}/preview", longest_steps())
+  if not preview.rows.all(row => row[1].size > 20 * 99) { panic("a step didn't run") }
+  _ = bob.request("/matches/{id}/steps", web.Request {
+    method: "PUT",
+    body: :json(longest_steps()),
+  })
+
+  // The match is really on the disk.
+  _ = exec.stop(server, :kill, 0s)
   server = start()
-  (ann, _) = (join(url, "ann"), join(url, "bob"))
-  _ = ann.post_json<Started>("/matches", `{"opponent":"bob"}`)
+  if bob.get_json<Table>("/matches/{id}/sample") != sample { panic("the sample has changed") }
+  if bob.get_json<Submitted>("/matches/{id}").steps.size != 20 { panic("the steps are lost") }
 
   // On Windows, :term is a kill.
   stopped = exec.stop(server, :term, 10s)
