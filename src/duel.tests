@@ -1,3 +1,4 @@
+import json
 import ./game/faults { Fault }
 import ./game/steps { Division, Step }
 
@@ -56,4 +57,41 @@ test "equal points are a draw" {
   report = Report { columns: [], duplicates_removed: 1, duplicates_left: 1 }
   game = Match { ..in_grams(), nights: List.filled(7, Night { at: hour(0), report }) }
   expect game.winner() == :draw
+}
+
+// Scores one night of steps against a believable mix of faults.
+fn against_a_mix(repairs: Str) -> Report {
+  var game = Match("ann", "bo", none, Seeds { sample: 1, hidden: 2 })
+  game.accept("bo")
+  game.spoil(
+    "ann",
+    [
+      Fault { kind: :swapped_day_month, column: :ordered, percent: 100, depot: :austin },
+      Fault { kind: :in_cents, column: :price_usd, percent: 100, carrier: :post },
+      Fault { kind: :shifted_columns, column: :delivered, percent: 15 },
+      Fault { kind: :near_duplicate, column: :id, percent: 15 },
+    ],
+    hour(0),
+  )
+  game.submit_steps("bo", json.decode<Steps>(repairs), hour(0))
+  game.night_report(0)
+}
+
+test "careful steps mend all but the notes that fell off, and blanket ones lose points" {
+  careful = against_a_mix("""
+    [\{"when":[\{"test":"equals","column":"delivered","text":""}],
+      "repair":\{"do":"shift_left","column":"delivered"}},
+     \{"when":[\{"test":"equals","column":"depot","text":"austin"}],
+      "repair":\{"do":"swap_day_month","column":"ordered"}},
+     \{"when":[\{"test":"above","column":"price_usd","number":100}],
+      "repair":\{"do":"divide","column":"price_usd","by":100}},
+     \{"repair":\{"do":"merge_duplicates","on":["customer","ordered","price_usd"]}}]
+    """)
+
+  expect careful.total().damaged == 0 and careful.duplicates_left == 0
+  expect careful.columns[..8].all(counts => counts.left_wrong == 0)
+  expect careful.cleaner_points() > careful.spoiler_points() > 0
+
+  blanket = against_a_mix(`[{"repair":{"do":"divide","column":"price_usd","by":100}}]`)
+  expect blanket.total().rescued > 0 and blanket.cleaner_points() < 0
 }

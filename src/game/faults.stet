@@ -28,7 +28,7 @@ pub table fits(kind: Kind, column: Column) -> Bool {
   :decimal_comma                       | :weight_kg or :price_usd        => true
   :typo                                | :depot or :carrier              => true
   :shouting                            | :customer or :depot or :carrier => true
-  // Ids are never spoiled in place, so losing a parcel always damages at least one good cell.
+  // Ids are never spoiled in place, so deleting a parcel always damages at least one good cell.
   :shifted_columns or :stray_space     | :id or :note                    => false
   :shifted_columns or :stray_space     | _                               => true
   :near_duplicate                      | :note                           => false
