@@ -1,5 +1,8 @@
+import codec
 import json
-import ./game/faults { Fault }
+import sha256
+import ./game/faults { Fault, Kind, fits }
+import ./game/parcels { Column }
 import ./game/steps { Division, Step }
 
 fn hour(hours: Int) -> Moment { Moment.epoch() + 1h * hours }
@@ -94,4 +97,65 @@ test "careful steps mend all but the notes that fell off, and blanket ones lose 
 
   blanket = against_a_mix(`[{"repair":{"do":"divide","column":"price_usd","by":100}}]`)
   expect blanket.total().rescued > 0 and blanket.cleaner_points() < 0
+}
+
+// A stored match has only its seeds and its faults, so the next two tests pin what's drawn from
+// those. If one fails, the edit has changed the rows of every match under way, whose faults were
+// accepted on the old sample. So don't paste in the new values. Store a version in each new match,
+// and keep drawing the old rows for the others.
+fn fingerprint(rows: [Row]) -> Text {
+  codec.hex(sha256.sha256(rows.map(row => row.cells.join("|")).join("\n")))[..16]
+}
+
+const stored_seeds = Seeds { sample: 8_120_533_907_114_262_851, hidden: 3_377_190_054_826_613_409 }
+
+test "a stored match keeps its sample, its traces and its hidden rows" {
+  game = Match {
+    ..Match("ann", "bo", none, stored_seeds),
+    is_accepted: true,
+    faults: [
+      Fault { kind: :swapped_day_month, column: :ordered, percent: 40, depot: :austin },
+      Fault { kind: :in_pounds, column: :weight_kg, percent: 30, carrier: :freight },
+      Fault { kind: :in_cents, column: :price_usd, percent: 90, depot: :leeds, carrier: :post },
+      Fault { kind: :near_duplicate, column: :id, percent: 15 },
+      Fault { kind: :shouting, column: :customer, percent: 15 },
+      Fault { kind: :typo, column: :carrier, percent: 15 },
+      Fault { kind: :shifted_columns, column: :delivered, percent: 10 },
+      Fault { kind: :near_duplicate, column: :customer, percent: 10 },
+    ],
+  }
+
+  expect referee.objection(game.sample_originals(), game.faults) is none
+  sample = game.sample_for("bo")
+  expect sample[0].cells.join("|")
+    == "P-89606|Jonas Kowalski|osaka|freight|2026-08-04|2026-08-16|16.85|92.24|"
+  expect fingerprint(sample) == "e8e902033978ea9e"
+  expect List.filled_by(7, night => game.night_report(night).spoiler_points())
+    == [739, 785, 754, 847, 835, 758, 860]
+}
+
+// The rows that one kind of fault makes, in each column that it suits.
+fn fingerprint_of(kind: Kind) -> Text {
+  originals = draw_originals(stored_seeds.hidden, 6, hidden_size)
+  fingerprint(
+    Column.all
+      .filter(column => fits(kind, column))
+      .flat_map(
+        column => dirty_table(originals, [Fault { kind, column, percent: 50 }]).map(it => it.row)
+      )
+  )
+}
+
+test fingerprint_of {
+  :swapped_day_month => "94f3b0195d73740f"
+  :swapped_dates     => "16313146c5bc2721"
+  :in_pounds         => "847dcce701b5bf44"
+  :in_grams          => "9dbcd6733b099172"
+  :in_cents          => "9b222a9c6a0630ad"
+  :decimal_comma     => "a7280669602e9f2f"
+  :shifted_columns   => "1682840538ba4f16"
+  :near_duplicate    => "fe96c6b1bae6e193"
+  :typo              => "27a9d7beab894a7e"
+  :shouting          => "743480254b9f7282"
+  :stray_space       => "f16a8f2a9a531e40"
 }
