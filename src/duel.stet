@@ -24,6 +24,16 @@ pub type Refusal = not_your_move | wrong_phase(Phase) | unfair(Objection)
 // so the sample tells nothing about the hidden rows.
 pub data Seeds { sample: Int, hidden: Int }
 
+// Each seed is a draw of its own, from too many numbers to try.
+pub fn draw_seeds() -> Seeds {
+  claim before Random.below(limit) { limit >= 1 << 62 }
+  claim Random.below.calls.size == 2
+  claim Random.below.calls[0].result == result.sample
+  claim Random.below.calls[1].result == result.hidden
+
+  Seeds { sample: Random.below(Int.max_value()), hidden: Random.below(Int.max_value()) }
+}
+
 pub data Night { at: Moment, report: Report }
 
 // The players are members' ids.
@@ -48,6 +58,7 @@ pub fn Match.new(challenger: Str, opponent: Str, previous: Match?, seeds: Seeds)
   claim (result.spoiler, result.cleaner) == (challenger, opponent)
     or (result.spoiler, result.cleaner) == (opponent, challenger)
   claim if previous is some(last) and challenger != opponent { result.spoiler != last.spoiler }
+  claim result.seeds == seeds
 
   if previous is some(last) and last.spoiler == challenger {
     Match { challenger, spoiler: opponent, cleaner: challenger, seeds }
@@ -106,6 +117,15 @@ fn first_night(spoiled_at: Moment) -> Moment {
 
 // Each night has new hidden rows, so earlier reports can't be used to single out a row.
 fn Match.night_report(self, night: Size) -> Report {
+  // The sample's seed has no part in this, and the steps are given only the dirty cells.
+  spec hidden = draw_originals(@seeds.hidden, night, 500)
+  spec spoiled = dirty_table(hidden, @faults)
+  claim result == score.score(
+    hidden.map(it => it.clean),
+    spoiled,
+    steps.run(@steps, spoiled.map(it => it.row)),
+  )
+
   originals = draw_originals(@seeds.hidden, night, hidden_size)
   dirty = dirty_table(originals, @faults)
   cleaned = steps.run(@steps, dirty.map(it => it.row))

@@ -3,7 +3,7 @@ import json
 import sha256
 import ./game/faults { Fault, Kind, fits }
 import ./game/parcels { Column }
-import ./game/steps { Division, Step }
+import ./game/steps { Condition, Conditions, Division, Step, WithText }
 
 fn hour(hours: Int) -> Moment { Moment.epoch() + 1h * hours }
 
@@ -42,6 +42,25 @@ test "there are seven nights, on different rows, however late they're played" {
   expect game.nights.map(night => night.at) == List.filled_by(7, day => hour(24 * (day + 1)))
   expect game.next_night is none
   expect game.nights.any(night => night.report != game.nights[0].report)
+}
+
+// Deletes the rows that have this parcel's customer and both of its dates.
+fn delete_like(row: Row) -> Step {
+  same: Conditions = [Column.customer, :ordered, :delivered].map(
+    column => Condition.equals(WithText { column, text: row.get(column) })
+  )
+  Step { when: same, repair: :delete_row }
+}
+
+test "steps that name the sample's parcels find none of them at night" {
+  var game = in_grams()
+  sample = game.sample_for("bo")
+  half: Steps = each(sample[..20], sample[20..]).map(delete_like)
+  expect steps.run(half, sample).rows.size == 20
+
+  game.submit_steps("bo", half, hour(0))
+  game.play_due_nights(hour(24 * 7))
+  expect game.nights.map(night => night.report.total().damaged) == List.filled(7, 0)
 }
 
 test "the winner has more points over the whole week" {

@@ -10,10 +10,14 @@ import server/http
 import server/members
 import server/saved_state
 import ./accounts
+import ./duel
 import ./matches
 import ./play
 import ./rulebook
 import ./state { database }
+
+// Only a challenge makes a match, so its claim about seeds covers them all.
+claim never uses duel.Match.new except [matches.challenge]
 
 fn add_routes(edit router: http.Router<Text>) {
   accounts.add_routes(edit router)

@@ -236,6 +236,21 @@ test "each night scores the steps that were in at midnight" with scenarios {
   })
 }
 
+test "each match has its own sample and its own hidden rows" with scenarios {
+  with_server(() => {
+    ann = sign_up("ann")
+    paths = ["bo", "cy"].map(name => arrange(ann, sign_up(name), name))
+    samples = paths.map(path => ann.get("{path}/sample").json_at("rows"))
+    for path in paths {
+      expect ann.post("{path}/faults", all_in_grams.replace("100", "50")).status() == 200
+    }
+
+    skip_ahead(day * 7)
+    expect samples[0] != samples[1]
+    expect reports(ann, paths[0]) != reports(ann, paths[1])
+  })
+}
+
 test "whatever fails around midnight, the night is scored once, with the old steps" with scenarios {
   set_time_limit(5m)
   with_server(() => {

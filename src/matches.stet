@@ -4,7 +4,7 @@ import json { Json }
 import server/http { Created, Reply, Request, Response, SignedIn }
 import server/verbs { Verbs }
 import ./access
-import ./duel { Match, Refusal, Seeds }
+import ./duel { Match, Refusal }
 import ./state { database }
 import ./views { MatchView }
 
@@ -22,6 +22,9 @@ data Challenge is Json { opponent: Text }
 
 fn challenge(caller: SignedIn<Text>, request: Request, wanted: Challenge) -> Response {
   database.write(request, caller, (state, tx) => {
+    // A match's seeds are drawn for it alone.
+    claim before Match.new(_, _, _, given) { last duel.draw_seeds returned given }
+
     opponent = tx.members.by_name(wanted.opponent)
       else fail error.new(422, "nobody has that name", code: "unknown_opponent")
 
@@ -41,7 +44,7 @@ fn challenge(caller: SignedIn<Text>, request: Request, wanted: Challenge) -> Res
       )
     }
 
-    seeds = Seeds { sample: Random.below(Int.max_value()), hidden: Random.below(Int.max_value()) }
+    seeds = duel.draw_seeds()
     (id, game) = (tx.new_id(), Match(tx.user_id, opponent.id, previous, seeds))
     state.matches.insert(id, game)
     Created(views.match_view(id, game, tx.user_id, tx.members)).respond()
