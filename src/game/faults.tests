@@ -66,3 +66,16 @@ test "whatever the faults, every parcel keeps its place and its id" (seed: Int, 
     expect rows[at].origin == at and rows[at].row.get(:id) == original.clean.get(:id)
   }
 }
+
+// The referee and its claims both rely on `left_out`.
+test "leaving a fault out is the same as never playing it" (seed: Int, drawn: Faults) {
+  wanted: Faults = drawn.filter(fault => fits(fault.kind, fault.column))
+  for original in draw_originals(seed, 0, 10) {
+    for place in 0..wanted.size {
+      var rolls = original.rolls
+      for later in place + 1..max_faults { rolls[later - 1] = original.rolls[later] }
+      expect spoil(original, wanted, left_out: place)
+        == spoil(Original { ..original, rolls }, wanted[..place] + wanted[place + 1..])
+    }
+  }
+}

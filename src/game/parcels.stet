@@ -109,6 +109,8 @@ pub fn Row.days_between(self, first: Column, second: Column) -> Int? {
 // Whether a cell breaks its column's rule, which can be seen without the clean row. Where a rule
 // depends on another cell that can't be read, it's that other cell which looks wrong.
 pub fn Row.looks_wrong(self, column: Column) -> Bool {
+  claim result == not keeps_rule(self, column)
+
   cell = @get(column)
   looks_right = match column {
     :id => cell.strip_prefix("P-") is some(digits)
@@ -135,4 +137,34 @@ pub fn Row.looks_wrong(self, column: Column) -> Bool {
 
 fn is_amount(cell: Str, low: Amount, high: Amount) -> Bool {
   Amount.read(cell) is some(amount) and low <= amount <= high and amount.text() == cell
+}
+
+// The published rules in the claims' own words, which the code doesn't use.
+pub spec fn keeps_rule(row: Row, column: Column) -> Bool {
+  cell = row.cells[Int(column)]
+  match column {
+    :id => cell.strip_prefix("P-") is some(digits)
+      and digits.size == 5
+      and digits.to_u64() is not none
+    :customer => cell == cell.trim() and cell != cell.upper_ascii()
+    :depot => cell == "leeds" or cell == "porto" or cell == "austin" or cell == "osaka"
+    :carrier => cell == "post" or cell == "courier" or cell == "freight"
+    :ordered => Date.parse(cell) is not none
+    :delivered => Date.parse(cell) is some(delivered)
+      and if Date.parse(row.cells[Int(Column.ordered)]) is some(ordered) {
+        1 <= time.days_between(ordered, delivered) <= 14
+      }
+    :weight_kg => match row.cells[Int(Column.carrier)] {
+      "post" => has_hundredths(cell, 50, 200)
+      "courier" => has_hundredths(cell, 200, 800)
+      "freight" => has_hundredths(cell, 800, 3_000)
+      else => has_hundredths(cell, 50, 3_000)
+    }
+    :price_usd => has_hundredths(cell, 400, 9_999)
+    :note => cell == "" or cell == "fragile" or cell == "gift" or cell == "leave at door"
+  }
+}
+
+spec fn has_hundredths(cell: Str, low: Int, high: Int) -> Bool {
+  Amount.read(cell) is some(amount) and amount.text() == cell and low <= amount.units <= high
 }

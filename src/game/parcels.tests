@@ -46,6 +46,19 @@ test looks_wrong_as {
   :note, "12.50"             => true
 }
 
+// The claims take these readers on trust, so this shows that they're as strict as the rules.
+test "a date or an amount has just one spelling" {
+  for date in ["2026-3-04", "2026-03-4", "20260304", "2026/03/04", "2026-03-04T00:00:00Z", ""] {
+    expect looks_wrong_as(:ordered, date)
+  }
+
+  for amount in ["12.5", "12.500", "012.50", "+12.50", "12.50 ", "3.99", "100.00", ""] {
+    expect looks_wrong_as(:price_usd, amount)
+  }
+
+  expect not looks_wrong_as(:price_usd, "4.00") and not looks_wrong_as(:price_usd, "99.99")
+}
+
 test "a cell isn't blamed for a neighbor that can't be read" {
   expect wrong_looking(changed(parcel(), :ordered, "soon")) == [:ordered]
   expect wrong_looking(changed(parcel(), :carrier, "POST")) == [:carrier]

@@ -1,6 +1,6 @@
 // Decides whether the spoiler may play a list of faults.
 import ./faults { Fault, Faults, Original, Spoiled, fits, spoil }
-import ./parcels { Carrier, Column, Depot }
+import ./parcels { Carrier, Column, Depot, keeps_rule }
 
 pub const budget = 200
 
@@ -11,16 +11,23 @@ pub type Objection = no_faults | wrong_column(Int) | over_budget(cost: Int) | no
 // rounded up.
 pub fn price(fault: Fault) -> Int {
   claim 1 <= result <= 300  // No fault is free.
+  claim result == listed_price(fault)
 
   depots = if fault.depot is none { 1 } else { Depot.all.size }
   carriers = if fault.carrier is none { 1 } else { Carrier.all.size }
   (fault.kind.rate * fault.percent).ceil_div(depots * carriers)
 }
 
-pub fn cost(wanted: Faults) -> Int { wanted.sum(fault => price(fault)) }
+pub fn cost(wanted: Faults) -> Int {
+  claim result == wanted.sum(fault => listed_price(fault))
+
+  wanted.sum(fault => price(fault))
+}
 
 // Whether the first version of a parcel shows something wrong that the second doesn't.
 fn looks_worse(seen: Spoiled, otherwise: Spoiled) -> Bool {
+  claim result == shows_more(seen, otherwise)
+
   seen.copies.size > otherwise.copies.size
     or Column.all.any(
       column => seen.row.looks_wrong(column) and not otherwise.row.looks_wrong(column)
@@ -37,16 +44,11 @@ pub fn leaves_trace(sample: [Original], wanted: Faults, place: Int) -> Bool {
     }
   }
 
+  claim result == is_visible(sample, wanted, place)
+
   sample.any(
     original => looks_worse(spoil(original, wanted), spoil(original, wanted, left_out: place))
   )
-}
-
-pub spec fn is_fair(sample: [Original], wanted: Faults) -> Bool {
-  wanted.size >= 1
-    and cost(wanted) <= 200
-    and every fault in wanted { fits(fault.kind, fault.column) }
-    and every place in 0..wanted.size { leaves_trace(sample, wanted, place) }
 }
 
 // `sample` is the parcels that the cleaner's sample is made from.
@@ -64,4 +66,58 @@ pub fn objection(sample: [Original], wanted: Faults) -> Objection? {
   }
 
   none
+}
+
+// The rest is the game's rules in the claims' own words. It calls none of the checks above.
+
+pub spec fn is_fair(sample: [Original], wanted: Faults) -> Bool {
+  wanted.size >= 1
+    and wanted.sum(fault => listed_price(fault)) <= 200
+    and every fault in wanted { suits_its_column(fault) }
+    and every place in 0..wanted.size { is_visible(sample, wanted, place) }
+}
+
+spec fn listed_price(fault: Fault) -> Int {
+  rate = match fault.kind {
+    :in_pounds | :shifted_columns => 3
+    :swapped_day_month | :swapped_dates | :in_grams | :in_cents | :near_duplicate => 2
+    :decimal_comma | :typo | :shouting | :stray_space => 1
+  }
+
+  whole = rate * fault.percent
+  match (fault.depot, fault.carrier) {
+    (none, none) => whole
+    (none, some(_)) => (whole + 2) / 3
+    (some(_), none) => (whole + 3) / 4
+    (some(_), some(_)) => (whole + 11) / 12
+  }
+}
+
+spec fn suits_its_column(fault: Fault) -> Bool {
+  match fault.column {
+    :id => fault.kind is :near_duplicate
+    :note => false
+    else => fault.kind is (:near_duplicate | :shifted_columns | :stray_space)
+      or match fault.column {
+        :customer => fault.kind is :shouting
+        :depot | :carrier => fault.kind is (:shouting | :typo)
+        :ordered | :delivered => fault.kind is (:swapped_day_month | :swapped_dates)
+        :weight_kg => fault.kind is (:in_pounds | :in_grams | :decimal_comma)
+        else => fault.kind is (:in_cents | :decimal_comma)
+      }
+  }
+}
+
+// Some parcel has an extra row, or a cell that breaks its published rule, and wouldn't without the
+// fault at `place`.
+pub spec fn is_visible(sample: [Original], wanted: Faults, place: Int) -> Bool {
+  any original in sample {
+    shows_more(spoil(original, wanted), spoil(original, wanted, left_out: place))
+  }
+}
+
+pub spec fn shows_more(seen: Spoiled, otherwise: Spoiled) -> Bool {
+  seen.copies.size > otherwise.copies.size or any column: Column {
+    keeps_rule(otherwise.row, column) and not keeps_rule(seen.row, column)
+  }
 }
