@@ -1,9 +1,11 @@
 // One match between two players, and the moves that they may make in it. Its secrets are private
 // fields, so other modules only get them by saying who is asking.
+part proofs/traces
+
 import time
 import server/store
-import ./game/faults { Faults, Original, dirty_table, draw_originals }
-import ./game/parcels { Row }
+import ./game/faults { Faults, Original, Spoiled, dirty_table, draw_originals, spoil }
+import ./game/parcels { Column, Row, keeps_rule }
 import ./game/referee { Objection }
 import ./game/score { Report }
 import ./game/steps { Steps }
@@ -98,7 +100,7 @@ pub fn Match.spoil(edit self, player: Str, wanted: Faults, now: Moment) {
       and (old self).phase() is :spoiling
       and referee.is_fair((old self).sample_originals(), wanted))
   claim if succeeds {
-    @faults == wanted and @seeds == old @seeds
+    identical(self, Match { ..old self, faults: wanted, next_night: @next_night })
   } else {
     identical(self, old self)
   }
@@ -155,6 +157,10 @@ pub fn Match.submit_steps(edit self, player: Str, wanted: Steps, now: Moment) {
 // Until the faults are in, the sample is clean, and only the spoiler may study it.
 pub fn Match.sample_for(self, player: Str) -> List<Row> {
   claim if succeeds and player != @spoiler { player == @cleaner and not @faults.is_empty() }
+  claim if player == @cleaner and @is_accepted and not @faults.is_empty() { succeeds }
+  claim if succeeds {
+    result == dirty_table(@sample_originals(), @faults).map(it => it.row)
+  }
 
   may_see = match @role_of(player) {
     some(:spoiler) => @is_accepted

@@ -2,7 +2,6 @@ import codec
 import json
 import sha256
 import ./game/faults { Fault, Kind, fits }
-import ./game/parcels { Column }
 import ./game/steps { Condition, Conditions, Division, Step, WithText }
 
 fn hour(hours: Int) -> Moment { Moment.epoch() + 1h * hours }

@@ -147,6 +147,30 @@ test "unfair faults are refused with a reason, and the spoiler may try again" wi
   })
 }
 
+fn rows_of(reply: Reply) -> List<List<Text>> {
+  json.decode<List<List<Text>>>(reply.json_at("rows"))
+}
+
+test "the faintest fault that's accepted is in the sample that the cleaner is sent" with scenarios {
+  with_server(() => {
+    ann = sign_up("ann")
+    for name in ["bo", "cy", "di"] {
+      cleaner = sign_up(name)
+      path = arrange(ann, cleaner, name)
+      clean = rows_of(ann.get("{path}/sample"))
+      for percent in 1..=100 {
+        reply = ann.post("{path}/faults", all_in_grams.replace("100", "{percent}"))
+        if reply.status() == 200 { break }
+        expect refusal(reply) == "422 no_trace"
+      }
+
+      shown = rows_of(cleaner.get("{path}/sample"))
+      expect shown.map(row => copy row[..6]) == clean.map(row => copy row[..6])
+      expect shown.any(row => not row[6].contains("."))
+    }
+  })
+}
+
 test "a match is either withdrawn or spoiled, when both happen at once" with scenarios {
   with_server(() => {
     (ann, bo) = (sign_up("ann"), sign_up("bo"))

@@ -44,6 +44,9 @@ pub fn match_view(id: Str, game: Match, viewer: Str, people: Members) -> MatchVi
 pub data TableView is Json { columns: List<Column>, rows: List<List<Text>> }
 
 pub fn table_view(rows: [Row]) -> TableView {
+  claim result.rows.size == rows.size
+  claim every at in 0..rows.size { result.rows[at] == rows[at].cells[..] }
+
   TableView { columns: copy Column.all, rows: rows.map(row => copy row.cells[..]) }
 }
 

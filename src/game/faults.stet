@@ -55,6 +55,8 @@ pub type Faults = List<Fault> where it.size <= max_faults
 pub data Original { clean: Row, rolls: [Int; max_faults] }
 
 pub fn draw_originals(seed: Int, stream: Int, count: ParcelCount) -> List<Original> {
+  claim result.size == count
+
   var rng = random.stream(seed, stream), originals = List<Original>()
   for clean in parcels.generate(edit rng, count) {
     var rolls = [0; max_faults]
@@ -139,6 +141,20 @@ fn retyped(take row: Row, column: Column) -> Row {
 pub data DirtyRow { origin: Size, row: Row }
 
 pub fn dirty_table(originals: [Original], faults: Faults) -> List<DirtyRow> {
+  // Each parcel keeps its place, and the rows after those are the copies, under their own origins.
+  claim result.size >= originals.size
+  claim every at in 0..originals.size {
+    result[at].origin == at and result[at].row == spoil(originals[at], faults).row
+  }
+
+  claim every dirty in result[originals.size..] {
+    dirty.origin < originals.size and spoil(originals[dirty.origin], faults).copies.has(dirty.row)
+  }
+
+  claim every at in 0..originals.size {
+    result.size >= originals.size + spoil(originals[at], faults).copies.size
+  }
+
   var rows = List<DirtyRow>(), copies = List<DirtyRow>()
   for origin, original in originals {
     spoiled = spoil(original, faults)

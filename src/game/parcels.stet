@@ -155,16 +155,17 @@ pub spec fn keeps_rule(row: Row, column: Column) -> Bool {
         1 <= time.days_between(ordered, delivered) <= 14
       }
     :weight_kg => match row.cells[Int(Column.carrier)] {
-      "post" => has_hundredths(cell, 50, 200)
-      "courier" => has_hundredths(cell, 200, 800)
-      "freight" => has_hundredths(cell, 800, 3_000)
-      else => has_hundredths(cell, 50, 3_000)
+      "post" => has_hundredths(row, column, 50, 200)
+      "courier" => has_hundredths(row, column, 200, 800)
+      "freight" => has_hundredths(row, column, 800, 3_000)
+      else => has_hundredths(row, column, 50, 3_000)
     }
-    :price_usd => has_hundredths(cell, 400, 9_999)
+    :price_usd => has_hundredths(row, column, 400, 9_999)
     :note => cell == "" or cell == "fragile" or cell == "gift" or cell == "leave at door"
   }
 }
 
-spec fn has_hundredths(cell: Str, low: Int, high: Int) -> Bool {
+spec fn has_hundredths(row: Row, column: Column, low: Int, high: Int) -> Bool {
+  cell = row.cells[Int(column)]
   Amount.read(cell) is some(amount) and amount.text() == cell and low <= amount.units <= high
 }

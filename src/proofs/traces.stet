@@ -1,0 +1,83 @@
+// Follows a fault from the spoiler's move to the rows that the cleaner is shown. Nothing calls
+// this.
+part of duel
+
+pub proof fn cleaner_sees_each_fault(game: Match, player: Str, wanted: Faults, now: Moment) {
+  claim if sample_after_spoiling(game, player, wanted, now) returns some(shown) {
+    has_something_wrong(shown)
+      and every place in 0..wanted.size { is_shown(shown, game.sample_originals(), wanted, place) }
+  }
+}
+
+// Returns none if the faults are refused.
+fn sample_after_spoiling(game: Match, player: Str, wanted: Faults, now: Moment) -> List<Row>? {
+  claim if result is some(shown) { has_something_wrong(shown) }
+  claim if result is some(shown) {
+    every place in 0..wanted.size { is_shown(shown, game.sample_originals(), wanted, place) }
+  }
+
+  var spoiled = copy game
+  spoiled.spoil(player, wanted, now) catch _ { return none }
+  shown = spoiled.sample_for(game.cleaner) catch _ { return [] }
+  spec originals = game.sample_originals()
+  prove originals.size == 40 and shown.size >= 40
+  prove referee.is_fair(originals, wanted)
+  prove every at in 0..40 { shown[at] == spoil(originals[at], wanted).row }
+  prove every at in 0..40 { shown.size >= 40 + spoil(originals[at], wanted).copies.size }
+  prove referee.is_visible(originals, wanted, 0)
+  prove has_something_wrong(shown)
+  prove every place in 0..wanted.size { is_shown(shown, originals, wanted, place) } by {
+    visible_is_shown(shown, originals, wanted, place)
+  }
+
+  shown
+}
+
+// What a cleaner can tell from the sample and the published rules alone.
+spec fn has_something_wrong(shown: [Row]) -> Bool {
+  shown.size > 40 or any row in shown {
+    any column: Column { not keeps_rule(row, column) }
+  }
+}
+
+// The parcel in row `at` is shown with an extra row or a wrong cell, which it wouldn't have without
+// the fault.
+spec fn shows_fault(shown: [Row], at: Size, parcel: Spoiled, otherwise: Spoiled) -> Bool {
+  otherwise.copies.size < parcel.copies.size <= shown.size - 40
+    or at < shown.size and any column: Column {
+      keeps_rule(otherwise.row, column) and not keeps_rule(shown[at], column)
+    }
+}
+
+spec fn is_shown(shown: [Row], originals: [Original], wanted: Faults, place: Int) -> Bool {
+  any at in 0..originals.size {
+    shows_fault(
+      shown,
+      at,
+      spoil(originals[at], wanted),
+      spoil(originals[at], wanted, left_out: place),
+    )
+  }
+}
+
+proof fn visible_is_shown(shown: [Row], originals: [Original], wanted: Faults, place: Int) {
+  require originals.size == 40 and shown.size >= 40
+  require every at in 0..40 { shown[at] == spoil(originals[at], wanted).row }
+  require every at in 0..40 { shown.size >= 40 + spoil(originals[at], wanted).copies.size }
+  require referee.is_visible(originals, wanted, place)
+  claim is_shown(shown, originals, wanted, place)
+
+  prove every at in 0..40 {
+    if referee.shows_more(
+      spoil(originals[at], wanted),
+      spoil(originals[at], wanted, left_out: place),
+    ) {
+      shows_fault(
+        shown,
+        at,
+        spoil(originals[at], wanted),
+        spoil(originals[at], wanted, left_out: place),
+      )
+    }
+  }
+}
