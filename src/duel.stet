@@ -1,6 +1,6 @@
 // One match between two players, and the moves that they may make in it. Its secrets are private
 // fields, so other modules only get them by saying who is asking.
-part proofs/traces
+part proofs/harm, proofs/traces
 
 import time
 import server/store
@@ -193,11 +193,35 @@ fn Match.may_see_moves(self, player: Str, made_by: Role) -> Bool {
 }
 
 // Every night counts, so a later one can't wipe out the cost of harm.
-pub fn Match.cleaner_points(self) -> Int { @nights.sum(night => night.report.cleaner_points()) }
+pub fn Match.cleaner_points(self) -> Int {
+  claim result == cleaner_total(@nights)
 
-pub fn Match.spoiler_points(self) -> Int { @nights.sum(night => night.report.spoiler_points()) }
+  @nights.sum(night => night.report.cleaner_points())
+}
+
+pub fn Match.spoiler_points(self) -> Int {
+  claim result == spoiler_total(@nights)
+
+  @nights.sum(night => night.report.spoiler_points())
+}
+
+pub spec fn cleaner_total(nights: [Night]) -> Int {
+  nights.sum(night => night.report.cleaner_share())
+}
+
+pub spec fn spoiler_total(nights: [Night]) -> Int {
+  nights.sum(night => night.report.spoiler_share())
+}
 
 pub fn Match.winner(self) -> Winner? {
+  claim (result is not none) == (@is_accepted and not @faults.is_empty() and @nights.size >= 7)
+  claim match result {
+    some(:cleaner) => cleaner_total(@nights) > spoiler_total(@nights)
+    some(:spoiler) => cleaner_total(@nights) < spoiler_total(@nights)
+    some(:draw) => cleaner_total(@nights) == spoiler_total(@nights)
+    none => true
+  }
+
   if @phase() is not :finished { return none }
   lead = @cleaner_points() - @spoiler_points()
   if lead > 0 { :cleaner } else if lead < 0 { :spoiler } else { :draw }

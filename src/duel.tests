@@ -74,6 +74,15 @@ test "the winner has more points over the whole week" {
   expect game.winner() == winner
 }
 
+test "a night below zero is taken off the week's other nights" {
+  var game = in_grams()
+  game.submit_steps("bo", [Step { repair: :delete_row }], hour(0))
+  game.submit_steps("bo", to_kilograms(), hour(24))
+  game.play_due_nights(hour(24 * 7))
+  expect game.cleaner_points() == 6 * 500 - 3 * 8 * 500
+  expect game.winner() == :spoiler
+}
+
 test "equal points are a draw" {
   report = Report { columns: [], duplicates_removed: 1, duplicates_left: 1 }
   game = Match { ..in_grams(), nights: List.filled(7, Night { at: hour(0), report }) }

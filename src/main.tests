@@ -256,7 +256,9 @@ test "each night scores the steps that were in at midnight" with scenarios {
     expect refusal(bo.put("{path}/steps", delete_all)) == "409 wrong_phase"
     wait(5s)
     expect reports(ann, path)[2..] == List.filled(5, [500, 0, 0, 500])
-    expect ann.get(path).text_at("phase") == "finished"
+    over = ann.get(path)
+    expect over.text_at("phase") == "finished" and over.text_at("winner") == "spoiler"
+    expect over.int_at("cleaner_points") == -9_500 and over.int_at("spoiler_points") == 1_000
   })
 }
 

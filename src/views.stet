@@ -26,6 +26,10 @@ pub data MatchView {
 pub MatchView is Json { writes_null = true }
 
 pub fn match_view(id: Str, game: Match, viewer: Str, people: Members) -> MatchView {
+  claim result.cleaner_points == duel.cleaner_total(game.nights)
+  claim result.spoiler_points == duel.spoiler_total(game.nights)
+  claim result.winner == game.winner()
+
   MatchView {
     id,
     phase: game.phase(),
@@ -74,6 +78,12 @@ pub data NightsView is Json { nights: List<NightView> }
 pub fn nights_view(game: Match) -> NightsView { NightsView { nights: game.nights.map(night_view) } }
 
 fn night_view(night: Night) -> NightView {
+  claim result.cells.rescued == night.report.columns.sum(counts => counts.rescued)
+  claim result.cells.left_wrong == night.report.columns.sum(counts => counts.left_wrong)
+  claim result.cells.damaged == night.report.columns.sum(counts => counts.damaged)
+  claim result.cleaner_points == night.report.cleaner_share()
+  claim result.spoiler_points == night.report.spoiler_share()
+
   report = night.report
   NightView {
     at: night.at,

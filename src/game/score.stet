@@ -130,7 +130,10 @@ pub data Report { columns: List<Tally>, duplicates_removed: Size, duplicates_lef
 fn report(rows: [Followed], duplicates_removed: Size, duplicates_left: Size) -> Report {
   claim result.columns.sum(counts => counts.rescued - 3 * counts.damaged)
     == Column.all.sum(column => worth(rows, column))
+  claim result.columns.sum(counts => counts.left_wrong)
+    == Column.all.sum(column => still_wrong(rows, column))
   claim result.duplicates_removed == duplicates_removed
+  claim result.duplicates_left == duplicates_left
   claim result.columns.size == Column.all.size
   claim every column: Column { result.columns[Int(column)] == tally(rows, column) }
 
@@ -151,6 +154,15 @@ pub fn score(clean: [Row], dirty: [DirtyRow], cleaned: Cleaned) -> Report {
   report(follow(clean, dirty, cleaned), removed, dirty.size - clean.size - removed)
 }
 
+// What a night is worth to each player, in the claims' own words.
+pub spec fn Report.cleaner_share(self) -> Int {
+  @columns.sum(counts => counts.rescued - 3 * counts.damaged) + @duplicates_removed
+}
+
+pub spec fn Report.spoiler_share(self) -> Int {
+  @columns.sum(counts => counts.left_wrong) + @duplicates_left
+}
+
 pub fn Report.total(self) -> Tally {
   Tally {
     kept: @columns.sum(counts => counts.kept),
@@ -162,13 +174,17 @@ pub fn Report.total(self) -> Tally {
 
 // There's no floor at zero, since harm below it would be free.
 pub fn Report.cleaner_points(self) -> Int {
-  claim result == @columns.sum(counts => counts.rescued - 3 * counts.damaged) + @duplicates_removed
+  claim result == @cleaner_share()
 
   total = @total()
   total.rescued + @duplicates_removed - harm_penalty * total.damaged
 }
 
-pub fn Report.spoiler_points(self) -> Int { @total().left_wrong + @duplicates_left }
+pub fn Report.spoiler_points(self) -> Int {
+  claim result == @spoiler_share()
+
+  @total().left_wrong + @duplicates_left
+}
 
 // Two outcomes for the same dirty rows, where the second ends with no cell right that the first
 // has wrong.
@@ -225,4 +241,39 @@ proof fn column_loses(careful: [Followed], careless: [Followed], at: Int, column
 
   last = careful.size - 1
   if last >= 0 { column_loses(careful[..last], careless[..last], at, column) }
+}
+
+// Nor can harm pay by taking points from the spoiler.
+pub proof fn harm_never_costs_the_spoiler(
+  careful: [Followed],
+  careless: [Followed],
+  removed: Size,
+  left: Size,
+) {
+  require every column: Column { is_no_better(careless, careful, column) }
+  claim if report(careful, removed, left) returns better {
+    if report(careless, removed, left) returns worse {
+      worse.spoiler_share() >= better.spoiler_share()
+    }
+  }
+
+  prove every column: Column {
+    still_wrong(careless, column) >= still_wrong(careful, column)
+  } by {
+    column_stays_wrong(careful, careless, column)
+  }
+}
+
+spec fn still_wrong(rows: [Followed], column: Column) -> Int {
+  rows.count(row => not started_right(row, column) and not ended_right(row, column))
+}
+
+proof fn column_stays_wrong(careful: [Followed], careless: [Followed], column: Column) {
+  require is_no_better(careless, careful, column)
+  claim still_wrong(careless, column) >= still_wrong(careful, column)
+
+  last = careful.size - 1
+  if last >= 0 {
+    column_stays_wrong(careful[..last], careless[..last], column)
+  }
 }
