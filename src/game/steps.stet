@@ -77,6 +77,13 @@ fn Step.picks(self, row: Row) -> Bool {
 type Fate = stays | goes | merges(key: List<Text>)
 
 fn Repair.apply(self, edit row: Row) -> Fate {
+  claim match self {
+    :delete_row => result is :goes
+    :merge_duplicates(it) =>
+      row == old row and result is :merges(key) and is_key_of(key, row, it.on)
+    else => result is :stays
+  }
+
   match self {
     :trim(it) => row.set(it.column, row.get(it.column).trim())
     :lower_case(it) => row.set(it.column, row.get(it.column).lower_ascii())
@@ -127,6 +134,16 @@ fn shift_left(edit row: Row, into: Column) {
 pub data Cleaned { rows: List<Row>, went_to: List<Size?> }
 
 pub fn run(steps: [Step], take rows: List<Row>) -> Cleaned {
+  claim result.went_to.size == (old rows).size
+  claim every went in result.went_to {
+    if went is some(position) { position < result.rows.size }
+  }
+
+  // A row that no step picks is found again unchanged, whatever became of the rows around it.
+  claim every at, row in old rows {
+    if every step in steps { not step.picks(row) } { result.row_for(at) == some(row) }
+  }
+
   var went_to = List<Size?>()
   for at in 0..rows.size { went_to.push(at) }
   for step in steps {
@@ -142,8 +159,23 @@ pub fn run(steps: [Step], take rows: List<Row>) -> Cleaned {
 }
 
 fn run_step(step: Step, take dirty: List<Row>) -> Cleaned {
+  claim result.went_to.size == (old dirty).size
+  claim every at in 0..(old dirty).size {
+    is_followed(step, old dirty, at, result.rows, result.went_to[at])
+  }
+
   var rows = List<Row>(), went_to = List<Size?>(), first_with = Map<List<Text>, Size>()
-  for given in take dirty {
+  for done, given in take dirty {
+    invariant went_to.size == done
+    invariant every at in 0..done { is_followed(step, old dirty, at, rows, went_to[at]) }
+    invariant every key, position in first_with {
+      position < rows.size
+        and step.repair is :merge_duplicates(it)
+        and is_key_of(key, rows[position], it.on)
+        and step.picks(rows[position])
+        and (old dirty)[..done].has(rows[position])
+    }
+
     var row = given
     fate = if step.picks(row) { step.repair.apply(edit row) } else { Fate.stays }
     position: Size? = match take fate {
@@ -157,4 +189,30 @@ fn run_step(step: Step, take dirty: List<Row>) -> Cleaned {
   }
 
   Cleaned { rows, went_to }
+}
+
+pub spec fn Cleaned.row_for(self, at: Int) -> Row? { @rows.get(try try @went_to.get(at)) }
+
+// Whether `went` is where one step should leave the row at `at`.
+spec fn is_followed(step: Step, dirty: [Row], at: Int, rows: [Row], went: Size?) -> Bool {
+  row = dirty.get(at) else return false
+  position = went else return step.picks(row) and step.repair is :delete_row
+  last = rows.get(position) else return false
+  if not step.picks(row) { return last == row }
+  match step.repair {
+    :delete_row => false
+    :merge_duplicates(it) => dirty[..at + 1].has(last)
+      and step.picks(last)
+      and every column in it.on { last.get(column) == row.get(column) }
+    else => last == edited(step.repair, row)
+  }
+}
+
+spec fn is_key_of(key: [Text], row: Row, on: [Column]) -> Bool {
+  key.size == on.size and every i in 0..on.size { key[i] == row.get(on[i]) }
+}
+
+fn edited(repair: Repair, take row: Row) -> Row {
+  _ = repair.apply(edit row)
+  row
 }
