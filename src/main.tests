@@ -338,7 +338,14 @@ test "a match plays out after a player has left" with scenarios {
   })
 }
 
-// This runs in two worlds, and fails if an outsider is sent anything different by any route.
+// The next tests run in two worlds, and fail if an outsider is sent anything different by any
+// route. This sends the requests that they can't make up by themselves.
+fn try_moves(player: TestClient, path: Str) {
+  _ = player.post("{path}/faults", all_in_grams)
+  _ = player.post("{path}/preview", to_kilograms)
+  _ = player.delete(path)
+}
+
 test "nobody else can tell which steps the cleaner has in before the night" with scenarios {
   two_worlds.run(with_server, worlds => {
     (ann, bo, cy) = (sign_up("ann"), sign_up("bo"), sign_up("cy"))
@@ -349,6 +356,69 @@ test "nobody else can tell which steps the cleaner has in before the night" with
       () => bo.put("{path}/steps", to_kilograms),
       () => bo.put("{path}/steps", delete_all),
     )
+
+    for outsider in [ann, cy] { try_moves(outsider, path) }
+  })
+}
+
+// Both lists make the same rows, so not even the sample or the reports may tell them apart.
+test "nobody else can tell which faults made the sample and the report" with scenarios {
+  swapped = `{"faults":[{"kind":"swapped_dates","column":"ordered","percent":50}]}`
+  two_worlds.run(with_server, worlds => {
+    (ann, bo, cy) = (sign_up("ann"), sign_up("bo"), sign_up("cy"))
+    path = arrange(ann, bo, "bo")
+    spoiled = worlds.secretly_either(
+      owner: ann,
+      outsiders: [bo, cy, anonymous()],
+      () => ann.post("{path}/faults", swapped),
+      () => ann.post("{path}/faults", swapped.replace("ordered", "delivered")),
+    )
+
+    expect spoiled.status() == 200
+    skip_ahead(day)
+    for outsider in [bo, cy] { try_moves(outsider, path) }
+  })
+}
+
+// Makes Cy's match with `seed` for its sample, and then Ann's with `seed` for its hidden rows.
+fn matches_from_seed(ann: TestClient, cy: TestClient, seed: Int) -> Reply {
+  for drawn in [seed, 1, 1, seed] { Random.below.answer_next(drawn) }
+  _ = challenge(cy, "di")
+  challenge(ann, "bo")
+}
+
+// The secret is Ann and Bo's hidden seed. It needs an owner who can tell the worlds apart, so it's
+// also the seed of Cy's sample, in another match.
+test "neither player can tell what the hidden rows are before their night" with scenarios {
+  two_worlds.run(with_server, worlds => {
+    (ann, bo, cy, di) = (sign_up("ann"), sign_up("bo"), sign_up("cy"), sign_up("di"))
+    made = worlds.secretly_either(
+      owner: cy,
+      outsiders: [ann, bo],
+      () => matches_from_seed(ann, cy, 2),
+      () => matches_from_seed(ann, cy, 3),
+    )
+
+    _ = di.post("/matches/{di.get("/matches").text_at("matches.0.id")}/accept", "")
+    path = "/matches/{made.text_at("id")}"
+    _ = bo.post("{path}/accept", "")
+    _ = ann.get("{path}/sample")
+    for percent in 1..=10 {
+      _ = ann.post("{path}/faults", all_in_grams.replace("100", "{percent}"))
+    }
+
+    expect bo.put("{path}/steps", to_kilograms).status() == 200
+    for player in [ann, bo] { try_moves(player, path) }
+    skip_ahead(14h)
+  })
+}
+
+test "other people can't tell that a match exists" with scenarios {
+  two_worlds.run(with_server, worlds => {
+    (ann, _, cy, _) = (sign_up("ann"), sign_up("bo"), sign_up("cy"), sign_up("di"))
+    made = worlds.secretly(owner: ann, outsiders: [cy, anonymous()], () => challenge(ann, "bo"))
+    try_moves(cy, "/matches/{made.text_at("id")}")
+    expect challenge(cy, "ann").status() == 201
   })
 }
 
