@@ -227,6 +227,22 @@ pub fn Match.winner(self) -> Winner? {
   if lead > 0 { :cleaner } else if lead < 0 { :spoiler } else { :draw }
 }
 
+// The next three are for the proofs in secrets.stet.
+
+pub spec fn Match.differs_only_in_hidden_seed(self, other: Match) -> Bool {
+  @seeds.sample == other.seeds.sample and identical(self, Match { ..other, seeds: @seeds })
+}
+
+pub spec fn Match.differs_only_in_steps(self, other: Match) -> Bool {
+  identical(self, Match { ..other, steps: @steps })
+}
+
+// That the faults are in is no secret.
+pub spec fn Match.differs_only_in_faults(self, other: Match) -> Bool {
+  @faults.is_empty() == other.faults.is_empty()
+    and identical(self, Match { ..other, faults: @faults })
+}
+
 // The rest are for the store's rules, which compare a match before and after a change.
 
 pub fn Match.keeps_its_past(self, earlier: Match) -> Bool {

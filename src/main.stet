@@ -14,6 +14,7 @@ import ./duel
 import ./matches
 import ./play
 import ./rulebook
+import ./secrets
 import ./state { database }
 
 // Only a challenge makes a match, so its claim about seeds covers them all.
