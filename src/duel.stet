@@ -50,6 +50,16 @@ pub type Match {
   pub readonly nights: List<Night> = [],
   pub readonly next_night: Moment? = none,
 }
+  // Once the faults are in, there's always a night to come, until seven have been played.
+  claim @nights.size <= 7
+  claim if @faults.is_empty() { @nights.is_empty() } else { @is_accepted }
+  claim (@next_night is not none) == (not @faults.is_empty() and @nights.size < 7)
+
+  // No move, including one that's added later, lets in unfair faults or makes up a report.
+  claim every method {
+    @faults == old @faults or referee.is_fair(@sample_originals(), @faults)
+  }
+  claim every method { @has_true_reports_since(old self) }
 
 pub Match is store.Row
 pub Match is Equal
@@ -134,10 +144,15 @@ fn Match.night_report(self, night: Size) -> Report {
   score.score(originals.map(original => original.clean), dirty, cleaned)
 }
 
+pub spec fn Match.is_due(self, now: Moment) -> Bool { @next_night is some(at) and at <= now }
+
 // Plays every night that has come, including any that the server slept through.
 pub fn Match.play_due_nights(edit self, now: Moment) {
   claim @nights.size >= (old @nights).size and @nights[..(old @nights).size] == old @nights
-  claim if @next_night is some(at) { now < at }
+  claim not @is_due(now)
+  claim identical(self, Match { ..old self, nights: @nights, next_night: @next_night })
+  claim @has_true_reports_since(old self)
+  claim if not (old self).is_due(now) { identical(self, old self) }
 
   while @next_night is some(at) and at <= now {
     @nights.push(Night { at, report: @night_report(@nights.size) })
@@ -145,7 +160,20 @@ pub fn Match.play_due_nights(edit self, now: Moment) {
   }
 }
 
+// Each night that's new was scored on its own hidden rows, with the steps that were already in.
+spec fn Match.has_true_reports_since(self, earlier: Match) -> Bool {
+  every night in earlier.nights.size..@nights.size {
+    @nights[night].report == earlier.night_report(night)
+  }
+}
+
 pub fn Match.submit_steps(edit self, player: Str, wanted: Steps, now: Moment) {
+  claim succeeds == (player == @cleaner and @next_night is not none)
+  claim if succeeds { @steps == wanted and not @is_due(now) }
+  claim if not (old self).is_due(now) {
+    identical(self, Match { ..old self, steps: if succeeds { wanted } else { old @steps } })
+  }
+
   if player != @cleaner { fail Refusal.not_your_move }
 
   // The nightly job may be late, and a night that has come belongs to the old steps.

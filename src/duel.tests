@@ -85,7 +85,12 @@ test "a night below zero is taken off the week's other nights" {
 
 test "equal points are a draw" {
   report = Report { columns: [], duplicates_removed: 1, duplicates_left: 1 }
-  game = Match { ..in_grams(), nights: List.filled(7, Night { at: hour(0), report }) }
+  game = Match {
+    ..in_grams(),
+    nights: List.filled(7, Night { at: hour(0), report }),
+    next_night: none,
+  }
+
   expect game.winner() == :draw
 }
 
@@ -140,6 +145,7 @@ test "a stored match keeps its sample, its traces and its hidden rows" {
   game = Match {
     ..Match("ann", "bo", none, stored_seeds),
     is_accepted: true,
+    next_night: hour(24),
     faults: [
       Fault { kind: :swapped_day_month, column: :ordered, percent: 40, depot: :austin },
       Fault { kind: :in_pounds, column: :weight_kg, percent: 30, carrier: :freight },

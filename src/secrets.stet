@@ -62,7 +62,7 @@ pub proof fn hidden_rows_change_no_answer(
   now: Moment,
 ) {
   require one.differs_only_in_hidden_seed(other)
-  require if one.next_night is some(at) { now < at }
+  require not one.is_due(now)
   claim if outcome(one, viewer, ask, id, people, now) returns first {
     if outcome(other, viewer, ask, id, people, now) returns second {
       identical(first.0, second.0) and first.1.differs_only_in_hidden_seed(second.1)
@@ -100,7 +100,7 @@ pub proof fn faults_change_no_answer(
 ) {
   require one.differs_only_in_faults(other)
   require viewer != one.spoiler and one.nights.size < 7 and ask is not :sample
-  require if one.next_night is some(at) { now < at }
+  require not one.is_due(now)
   claim if outcome(one, viewer, ask, id, people, now) returns first {
     if outcome(other, viewer, ask, id, people, now) returns second {
       identical(first.0, second.0) and first.1.differs_only_in_faults(second.1)
