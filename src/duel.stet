@@ -124,6 +124,10 @@ pub fn Match.spoil(edit self, player: Str, wanted: Faults, now: Moment) {
 
 // A spoiler who moves just before midnight can't cost the cleaner a night.
 fn first_night(spoiled_at: Moment) -> Moment {
+  // This is the server's clock, and `time.date` is only right until the year 9999.
+  require 0 <= spoiled_at.seconds() <= 250_000_000_000
+  claim spoiled_at + 12h < result <= spoiled_at + 36h
+
   time.date(spoiled_at + time_before_first_night).start_of_day() + 24h
 }
 
@@ -291,4 +295,23 @@ pub fn Match.is_on_schedule(self, earlier: Match, now: Moment) -> Bool {
   @nights.size <= night_count
     and (@nights.size == earlier.nights.size or @nights.last() is some(night) and night.at <= now)
     and (@steps == earlier.steps or @next_night is some(at) and now < at)
+}
+
+// No night is skipped, repeated or moved, and the first is 12 to 36 hours after the faults.
+pub fn Match.keeps_its_calendar(self, earlier: Match, now: Moment) -> Bool {
+  played = earlier.nights.size
+  match earlier.next_night {
+    none => @nights.size == played
+      and (@next_night is none or @next_night is some(first) and now + 12h < first <= now + 36h)
+    some(due) => (@next_night is none or @next_night == due + 24h * (@nights.size - played))
+      and every night in played..@nights.size { @nights[night].at == due + 24h * (night - played) }
+  }
+}
+
+pub fn Match.is_new_challenge_by(self, player: Str) -> Bool {
+  @challenger == player
+    and @role_of(player) is not none
+    and @spoiler != @cleaner
+    and not @is_accepted
+    and @steps.is_empty()
 }

@@ -323,6 +323,15 @@ test "a finished match shows both sides' moves, and the next one swaps the roles
   })
 }
 
+test "a player who leaves is withdrawn from a match that hasn't begun" with scenarios {
+  with_server(() => {
+    (ann, bo) = (sign_up("ann"), sign_up("bo"))
+    path = arrange(ann, bo, "bo")
+    expect bo.delete("/me").status() == 204
+    expect becomes_true(1m, () => ann.get(path).status() == 404)
+  })
+}
+
 test "a match plays out after a player has left" with scenarios {
   with_server(() => {
     (ann, bo) = (sign_up("ann"), sign_up("bo"))

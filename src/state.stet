@@ -40,7 +40,8 @@ pub fn State.latest_match_between(self, one: Str, other: Str) -> Match? {
 
 // Withdraws a removed member from the matches that haven't begun. The others are their opponents'
 // too, so those stay. The library calls it as that member.
-pub fn State.remove_member(edit self, edit _tx: Tx, member: Str) {
+pub fn State.remove_member(edit self, edit tx: Tx, member: Str) {
+  if member != tx.user_id { panic("only a member's own leaving withdraws their matches") }
   State { matches: _ } = self  // A new table won't compile until it's listed here.
   for id in @matches.all_with_key(it => it.player, member).keys() {
     if @matches.get(id) is some(game) and not game.has_begun() { @matches.remove(id) }
@@ -56,11 +57,25 @@ pub State is saved_state.Stored {
     State { matches } = after  // A new table won't compile until it's listed here.
 
     fair_challenge = matches.all_changes(before.matches, (_, was, now) => match (was, now) {
-      (none, some(game)) => game.role_of(tx.user_id) is not none and game.spoiler != game.cleaner
+      (none, some(game)) => game.is_new_challenge_by(tx.user_id)
       _ => true
     })
 
-    tx.guard_rule("a match is between its challenger and someone else", fair_challenge)
+    kept_fair_challenge =
+      tx.keeps_rule("a match is between its challenger and someone else", fair_challenge)
+    proved require kept_fair_challenge
+
+    turns_are_taken = matches.all_changes(before.matches, (_, was, now) => match (was, now) {
+      (none, some(game)) => {
+        last = before.latest_match_between(game.spoiler, game.cleaner) else return true
+        last.phase() is :finished and last.spoiler != game.spoiler
+      }
+      _ => true
+    })
+
+    kept_turns_are_taken =
+      tx.keeps_rule("two players take turns, one match at a time", turns_are_taken)
+    proved require kept_turns_are_taken
 
     own_moves = matches.all_changes(before.matches, (_, was, now) => match (was, now) {
       (some(earlier), some(game)) => game.has_only_moves_by(tx.user_id, earlier)
@@ -68,7 +83,8 @@ pub State is saved_state.Stored {
       (none, _) => true
     })
 
-    tx.guard_rule("nobody makes another player's move", own_moves)
+    kept_own_moves = tx.keeps_rule("nobody makes another player's move", own_moves)
+    proved require kept_own_moves
 
     past_is_kept = matches.all_changes(before.matches, (_, was, now) => match (was, now) {
       (some(earlier), some(game)) => game.keeps_its_past(earlier)
@@ -76,13 +92,24 @@ pub State is saved_state.Stored {
       (none, _) => true
     })
 
-    tx.guard_rule("what has been played can't be taken back", past_is_kept)
+    kept_past_is_kept = tx.keeps_rule("what has been played can't be taken back", past_is_kept)
+    proved require kept_past_is_kept
 
     on_schedule = matches.all_changes(before.matches, (_, was, now) => match (was, now) {
       (some(earlier), some(game)) => game.is_on_schedule(earlier, tx.now)
       _ => true
     })
 
-    tx.guard_rule("no night is played early, and no steps come in late", on_schedule)
+    kept_on_schedule =
+      tx.keeps_rule("no night is played early, and no steps come in late", on_schedule)
+    proved require kept_on_schedule
+
+    calendar_is_kept = matches.all_changes(before.matches, (_, was, now) => match (was, now) {
+      (some(earlier), some(game)) => game.keeps_its_calendar(earlier, tx.now)
+      _ => true
+    })
+
+    kept_calendar_is_kept = tx.keeps_rule("no night is moved", calendar_is_kept)
+    proved require kept_calendar_is_kept
   }
 }

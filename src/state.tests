@@ -45,6 +45,46 @@ test "a match is between its challenger and someone else" {
   expect is_allowed("ann", none, invited())
   expect not is_allowed("cy", none, invited())
   expect not is_allowed("ann", none, invited(opponent: "ann"))
+  expect not is_allowed("bo", none, invited())
+  expect not is_allowed("ann", none, accepted())
+}
+
+fn finished() -> Match {
+  var game = spoiled()
+  game.play_due_nights(Moment.epoch() + 24h * 7)
+  game
+}
+
+// Returns whether the rules let Ann challenge Bo again, as spoiler or as cleaner.
+fn may_follow(last: Match, swaps_roles: Bool) -> Bool {
+  var before = State {}, tx = saved_state.fake_tx("ann", Moment.epoch())
+  before.matches.put("m", last)
+  var after = copy before
+  previous: Match? = if swaps_roles { last } else { none }
+  after.matches.put("n", Match("ann", "bo", previous, Seeds { sample: 3, hidden: 4 }))
+  saved_state.run_rules(before, after, edit tx)
+  tx.broken_rule is none
+}
+
+test "two players take turns, one match at a time" {
+  expect may_follow(finished(), swaps_roles: true)
+  expect not may_follow(finished(), swaps_roles: false)
+  expect not may_follow(spoiled(), swaps_roles: true)
+}
+
+type Player = ann | bo | cy
+
+test "a pair's latest match is found among everyone's" (pairs: List<(Player, Player)>) {
+  var state = State {}, tx = saved_state.fake_tx("", Moment.epoch()), games = List<Match>()
+  for at, (one, other) in pairs {
+    games.push(Match(one.name, other.name, none, Seeds { sample: at, hidden: 0 }))
+    state.matches.insert(tx.new_id(), games[at])
+  }
+
+  for (one, other) in [("ann", "bo"), ("bo", "ann"), ("bo", "cy"), ("cy", "ann")] {
+    theirs = games.filter(game => game.role_of(one) is not none and game.role_of(other) is not none)
+    expect state.latest_match_between(one, other) == theirs.last()
+  }
 }
 
 test "nobody makes another player's move" {
@@ -71,6 +111,24 @@ test "no night is played early, and no steps come in late" {
   expect not is_allowed("", spoiled(), after_one_night(spoiled()), hours: 23)
   expect is_allowed("bo", spoiled(), with_steps(), hours: 23)
   expect not is_allowed("bo", spoiled(), with_steps(), hours: 24)
+}
+
+test "the first night is 12 to 36 hours after the faults" {
+  expect is_allowed("ann", accepted(), spoiled(), hours: 11)
+  expect not is_allowed("ann", accepted(), spoiled(), hours: 12)
+  expect is_allowed("ann", accepted(), spoiled(), hours: -12)
+  expect not is_allowed("ann", accepted(), spoiled(), hours: -13)
+}
+
+test "no night is moved" {
+  var a_day_later = accepted()
+  a_day_later.spoil("ann", spoiled().faults_for("ann") else [], Moment.epoch() + 24h)
+  expect not is_allowed("", spoiled(), a_day_later)
+
+  // The last night has no next one to give it away.
+  a_day_later.play_due_nights(Moment.epoch() + 24h * 8)
+  expect is_allowed("", spoiled(), finished(), hours: 24 * 8)
+  expect not is_allowed("", spoiled(), a_day_later, hours: 24 * 8)
 }
 
 test "a member who leaves is withdrawn only from their matches that haven't begun" {
