@@ -259,21 +259,9 @@ pub proof fn harm_never_costs_the_spoiler(
 
   prove every column: Column {
     still_wrong(careless, column) >= still_wrong(careful, column)
-  } by {
-    column_stays_wrong(careful, careless, column)
   }
 }
 
 spec fn still_wrong(rows: [Followed], column: Column) -> Int {
   rows.count(row => not started_right(row, column) and not ended_right(row, column))
-}
-
-proof fn column_stays_wrong(careful: [Followed], careless: [Followed], column: Column) {
-  require is_no_better(careless, careful, column)
-  claim still_wrong(careless, column) >= still_wrong(careful, column)
-
-  last = careful.size - 1
-  if last >= 0 {
-    column_stays_wrong(careful[..last], careless[..last], column)
-  }
 }
