@@ -75,7 +75,12 @@ pub data NightView {
 
 pub data NightsView is Json { nights: List<NightView> }
 
-pub fn nights_view(game: Match) -> NightsView { NightsView { nights: game.nights.map(night_view) } }
+pub fn nights_view(game: Match) -> NightsView {
+  claim result.nights.size == game.nights.size
+  claim every at, night in game.nights { identical(result.nights[at], night_view(night)) }
+
+  NightsView { nights: game.nights.map(night_view) }
+}
 
 fn night_view(night: Night) -> NightView {
   claim result.cells.rescued == night.report.columns.sum(counts => counts.rescued)
