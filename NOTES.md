@@ -11,7 +11,7 @@ SPEC.md is a short brief, so these were decided here. The owner may want them ot
 ## Rules that must always hold
 1. Every hidden cell is compared exactly with its clean original, following its row through merges and deletions.
 2. Harming a correct value always costs me points.
-3. I never face a fault that left no trace in my sample, or more faults than the budget buys.
+3. I never face a fault that left no trace in my sample, or more faults than the budget buys. An upgrade of the server doesn't change my sample.
 4. Nobody sees the hidden rows. My opponent doesn't see my faults or my steps until the match is over, and other people see nothing of it.
 5. Each night is scored once, with the steps that I had in at midnight, and its report never changes.
 6. We take turns as spoiler and cleaner, and nobody makes my move for me.

@@ -76,14 +76,32 @@ A duplicate row is also worth a point: to the cleaner if it's gone and its parce
 
 ## What's proved, and what isn't
 
-**Proved,** for every input:
-- Given where the steps left each row, every cell is counted once, as kept, rescued, left wrong or damaged, by exact comparison with its own parcel's clean row. Tracking rows through the steps, and counting duplicates, are only tested, against a plain model.
-- Harming a correct value lowers a night's points by at least 3, beside an outcome that keeps it, has every other cell at least as right, and clears as many duplicates. Adding up the week is only tested.
-- Faults are accepted exactly when the spoiler sends them at the right time, and they pass the checks of their columns, the budget and their traces. A fault that passes changes some parcel of the sample. The prices, and which cells look wrong, are only tested.
-- The functions that hand out a match, its clean sample, its faults and its steps give nothing to an outsider, and no secret to an opponent before the seventh night. That the routes pass them the right caller is only tested.
-- Playing a night leaves the earlier reports as they were.
-- Given a pair's last match, its spoiler doesn't spoil the next. Finding that match is only tested.
+These follow the six rules in NOTES.md. A proof covers every input, for the calls that return, and trusts the libraries, such as the store and the readers of dates and numbers.
 
-**Checked at every change to the data:** nobody makes another player's move, faults and reports never change, no night is played early, and steps can't change while a night is due.
+**1. Every hidden cell is compared with its clean original.**
+- *Proved:* A night scores 500 parcels from the match's hidden seed, with its faults and steps. Each dirty row is tied to the parcel that it came from. One step deletes, edits or merges only the rows that it picks, merges only those that agree in its columns, and records where each went. A row that no step picks is found again unchanged. Given where the steps left each row, every cell is counted once, as kept, rescued, left wrong or damaged, by exact comparison with its own parcel's clean row.
+- *Only tested:* Following a picked row through several steps, and counting duplicates, against a plain model. The generated table, and what each fault, condition and edit does.
 
-**Only tested:** the generated table, what each fault and repair does, the winner, and the replies. So are races, and crashes and disk faults around midnight. No route has the hidden rows to send, since they're drawn at night and never stored.
+**2. Harm always costs points.**
+- *Proved:* Harming a correct value lowers the cleaner's points for a night by at least 3, and doesn't lower the spoiler's, beside an outcome that keeps it, has every other cell at least as right, and clears the same number of duplicates. The week's points are the plain sum of its nights, even those below zero, and after seven the higher total wins. The records that are sent have those points and that winner.
+- *Only tested:* The JSON that's made from those records, and a report's counts by column.
+
+**3. Every fault leaves a trace, within the budget.**
+- *Proved:* Faults are accepted exactly when the spoiler sends them at the right time, they suit their columns, they cost at most 200, and each leaves a trace. The claims have their own copy of the prices and the columns' rules. The sample that the cleaner is then given shows each fault, by an extra row or by a cell that breaks its rule and wouldn't without that fault. No other move lets unfair faults in.
+- *Only tested:* What a parcel would look like without one fault, which the claims take from the code. That a new version of the program draws the same rows for a stored match, by fingerprints of one match and of each kind of fault.
+
+**4. Secrets are kept.**
+- *Proved:* A match's two seeds are separate random draws, made for that match. Until a night is due, the hidden seed makes no difference to the match as it's shown, its sample, its reports so far, or the answer to a move, including a refusal. Between nights and before the seventh, the same goes for the steps, to anyone but the cleaner, and for the faults, to anyone but the spoiler. The faults do show in the sample's rows, and both show in each night's report, as they're meant to. Looking up a match gives an outsider the same answer as if it weren't there.
+- *Only tested:* That the routes call those functions with the real caller and send nothing more, and listing, challenging, previewing and withdrawing. For those, the whole server runs in two worlds that differ in the hidden seed, the faults, the steps or whether a match exists, and the replies are compared.
+- *Not checked:* How long a reply takes, and how much a player can work out from the reports' counts.
+
+**5. Each night is scored once.**
+- *Proved, for every route and job:* Nights are 24 hours apart, from one that's 12 to 36 hours after the faults. None is played early, skipped or repeated. Steps can't change while a night is due. Seeds, faults and reports never change.
+- *Proved, for every move:* A night that it plays is scored with the steps that were already in.
+- *Only tested:* That nights fall at midnight, and that the job wakes for them, despite races, crashes and disk faults.
+
+**6. Players take turns, and make their own moves.**
+- *Proved, for every route and job:* A match starts as a challenge by its challenger, to someone else. Only the opponent accepts it, only the spoiler plays faults, only the cleaner changes steps, and only its players withdraw it, before it has begun. Given a pair's last match, the next comes after it's over, and has the other spoiler.
+- *Only tested:* Finding that last match, against a plain list. Signing in. That each route accepts a valid request, and saves what was sent.
+
+The rules in `State.rules`, which are most of 5 and 6, are also checked at every change to the data.
