@@ -57,6 +57,33 @@ test "a near-duplicate is cleared by keeping just the right row" {
   expect outcome([parcel()], dirty, [always(:delete_row)]) == [0, 1, 17, 0, 1]
 }
 
+test "merging a parcel into another earns nothing for its duplicates" {
+  // Both parcels have lost every cell but their ids, and the second has four mistyped copies.
+  clean = [parcel(), other_parcel()]
+  var dirty = List<(Size, Row)>()
+  for (origin, id) in [(0, "P-10234"), (1, "P-10240")] + List.filled(4, (1, "P-10204")) {
+    dirty.push((origin, changed(Row { cells: [""; 9] }, :id, id)))
+  }
+
+  merge = always(:merge_duplicates(MergeKey { on: [:customer] }))
+  expect outcome(clean, dirty, []) == [0, 52, 0, 0, 4]
+  expect outcome(clean, dirty, [merge]) == [0, 52, 1, 0, 4]
+}
+
+test "a row that's merged into another parcel is gone, and stands for no other row" {
+  clean = [parcel(), other_parcel()]
+  merge = always(:merge_duplicates(MergeKey { on: [:id] }))
+
+  // The copy's mistyped id is the first parcel's.
+  dirty: List<(Size, Row)> = [
+    (0, parcel()),
+    (1, other_parcel()),
+    (1, changed(other_parcel(), :id, "P-10234")),
+  ]
+  expect outcome(clean, dirty, [merge]) == [0, 1, 1, 1, 0]
+  expect outcome(clean, dirty, [merge, delete_id("P-10240")]) == [0, 1, 10, 0, 1]
+}
+
 test "points can go below zero" {
   night = Report {
     columns: [Tally { rescued: 2, left_wrong: 5 }, Tally { kept: 9, rescued: 1, damaged: 4 }],
