@@ -11,6 +11,18 @@ fn line_up(parcels: Size, dirty: [DirtyRow], cleaned: Cleaned) -> Bool {
     and cleaned.went_to.all(went => if went is some(at) { at < cleaned.rows.size } else { true })
 }
 
+// The claims' own words for a dirty row that's still in the table. Of rows that were merged, that's
+// the first.
+spec fn is_left(went_to: [Size?], at: Int) -> Bool {
+  went_to.get(at) is some(some(position))
+    and every earlier in 0..at { went_to[earlier] != some(position) }
+}
+
+// Whether the parcel still has a row of its own. One that was merged into another parcel hasn't.
+spec fn survives(origin: Int, dirty: [DirtyRow], went_to: [Size?]) -> Bool {
+  any at in 0..dirty.size { dirty[at].origin == origin and is_left(went_to, at) }
+}
+
 // What became of one parcel: how many rows it had in the dirty table, and the different positions
 // where those ended up.
 data Remains { dirty_rows: Size = 0, positions: List<Size> = [] }
@@ -58,17 +70,16 @@ fn follow(clean: [Row], dirty: [DirtyRow], cleaned: Cleaned) -> List<Followed> {
       and if cleaned.went_to[at] is some(position) { result[at].cleaned == cleaned.rows[position] }
   }
 
-  // No row is judged by another parcel's row, unless the steps merged the two.
+  // A deleted row is judged by a row that's still its own parcel's, or else by none.
   claim every at in 0..dirty.size {
-    if result[at].cleaned is some(last) {
-      any twin in 0..dirty.size {
-        dirty[twin].origin == dirty[at].origin
-          and cleaned.went_to[twin] is some(position)
-          and cleaned.rows[position] == last
-      }
-    } else {
-      every twin in 0..dirty.size {
-        if dirty[twin].origin == dirty[at].origin { cleaned.went_to[twin] is none }
+    if cleaned.went_to[at] is none {
+      match result[at].cleaned {
+        some(last) => any twin in 0..dirty.size {
+          dirty[twin].origin == dirty[at].origin
+            and is_left(cleaned.went_to, twin)
+            and cleaned.row_for(twin) == some(last)
+        }
+        none => not survives(dirty[at].origin, dirty, cleaned.went_to)
       }
     }
   }
@@ -148,6 +159,13 @@ pub fn score(clean: [Row], dirty: [DirtyRow], cleaned: Cleaned) -> Report {
   require line_up(clean.size, dirty, cleaned)
   claim result
     == report(follow(clean, dirty, cleaned), result.duplicates_removed, result.duplicates_left)
+
+  // A row that's gone earns a point only if its parcel isn't. Each other extra row is the
+  // spoiler's.
+  claim result.duplicates_removed == range_list(0, dirty.size).count(
+    at => not is_left(cleaned.went_to, at) and survives(dirty[at].origin, dirty, cleaned.went_to)
+  )
+  claim result.duplicates_removed + result.duplicates_left == dirty.size - clean.size
 
   remains = remains_of(clean.size, dirty, cleaned)
   removed = remains.sum(parcel => parcel.duplicates_removed())

@@ -94,8 +94,8 @@ test "points can go below zero" {
   expect night.cleaner_points() == -8 and night.spoiler_points() == 7
 }
 
-// A plain model, in which each surviving row lists the dirty rows that went into it. It only leaves
-// the edits of single rows to the real code.
+// A plain model, in which each surviving row lists the dirty rows that went into it, starting with
+// itself. It only leaves the edits of single rows to the real code.
 data Survivor { row: Row, sources: List<Size> }
 
 fn model_clean(dirty: [DirtyRow], repairs: [Step]) -> List<Survivor> {
@@ -128,10 +128,9 @@ fn model_outcome(clean: [Row], dirty: [DirtyRow], repairs: [Step]) -> [Int; 5] {
   var counts = [0; 5]
   for origin, truth in clean {
     family = List.filled_by(dirty.size, at => at).filter(at => dirty[at].origin == origin)
-    first_left = family.first_where(at => survivors.any(one => one.sources.has(at)))
+    own_rows = survivors.filter(one => family.has(one.sources[0]))
     for at in family {
-      last = survivors.first_where(one => one.sources.has(at))
-        else survivors.first_where(one => first_left is some(other) and one.sources.has(other))
+      last = survivors.first_where(one => one.sources.has(at)) else own_rows.first()
       for i, value in truth.cells {
         was_right = dirty[at].row.cells[i] == value
         is_right = last is some(one) and one.row.cells[i] == value
@@ -143,8 +142,7 @@ fn model_outcome(clean: [Row], dirty: [DirtyRow], repairs: [Step]) -> [Int; 5] {
       }
     }
 
-    rows_left = survivors.count(one => family.any(at => one.sources.has(at)))
-    extra = if rows_left == 0 { family.size - 1 } else { rows_left - 1 }
+    extra = if own_rows.is_empty() { family.size - 1 } else { own_rows.size - 1 }
     counts[3] += family.size - 1 - extra
     counts[4] += extra
   }
