@@ -63,7 +63,7 @@ A refusal looks like `{"error":"no_trace","message":"faults[0] leaves no trace i
 
 **Cleaning.** Submit up to 20 steps, which run in order. Each makes its `repair` on the rows that meet all of its `when` conditions and none of its `unless`, with up to 4 of each. A text in a step has at most 100 bytes.
 
-**Scoring.** Nights are at midnight UTC, from the first that's over 12 hours after the faults went in. Each cell of each hidden row is compared, as text, with its clean original. A merged row is judged by the row that it was merged into. A deleted row is judged by another row of the same parcel, and if there's none, all of its cells are wrong.
+**Scoring.** Nights are at midnight UTC, from the first that's over 12 hours after the faults went in. Each cell of each hidden row is compared, as text, with its clean original. A merge keeps the first row, and the others are gone, and are judged by that one. A deleted row is judged by the first row of the same parcel that's left, and if there's none, all of its cells are wrong.
 
 | | Was | Is | Points |
 |-|-|-|-|
@@ -72,7 +72,7 @@ A refusal looks like `{"error":"no_trace","message":"faults[0] leaves no trace i
 | Left wrong | wrong | wrong | +1 for the spoiler |
 | Damaged | right | wrong | -3 for the cleaner |
 
-A duplicate row is also worth a point: to the cleaner if it's gone and its parcel isn't, and otherwise to the spoiler. Points can go below zero. After the seventh night the higher total wins, and each player sees the other's moves.
+A duplicate row is also worth a point: to the cleaner if it's gone and its parcel still has a row of its own, and otherwise to the spoiler. Points can go below zero. After the seventh night the higher total wins, and each player sees the other's moves.
 
 ## What's proved, and what isn't
 
@@ -80,10 +80,10 @@ These follow the six rules in NOTES.md. A proof covers every input, for the call
 
 **1. Every hidden cell is compared with its clean original.**
 - *Proved:* A night scores 500 parcels from the match's hidden seed, with its faults and steps. Each dirty row is tied to the parcel that it came from. One step deletes, edits or merges only the rows that it picks, merges only those that agree in its columns, and records where each went. A row that no step picks is found again unchanged. Given where the steps left each row, every cell is counted once, as kept, rescued, left wrong or damaged, by exact comparison with its own parcel's clean row.
-- *Only tested:* Following a picked row through several steps, and counting duplicates, against a plain model. The generated table, and what each fault, condition and edit does.
+- *Only tested:* Following a picked row through several steps, and which row a merge keeps, against a plain model. The generated table, and what each fault, condition and edit does.
 
 **2. Harm always costs points.**
-- *Proved:* Harming a correct value lowers the cleaner's points for a night by at least 3, and doesn't lower the spoiler's, beside an outcome that keeps it, has every other cell at least as right, and clears the same number of duplicates. The week's points are the plain sum of its nights, even those below zero, and after seven the higher total wins. The records that are sent have those points and that winner.
+- *Proved:* Harming a correct value lowers the cleaner's points for a night by at least 3, and doesn't lower the spoiler's, beside an outcome that keeps it, has every other cell at least as right, and clears the same number of duplicates. A duplicate earns its point exactly when it's gone and its parcel isn't, so deleting a parcel, or merging it into another, earns none. The week's points are the plain sum of its nights, even those below zero, and after seven the higher total wins. The records that are sent have those points and that winner.
 - *Only tested:* The JSON that's made from those records, and a report's counts by column.
 
 **3. Every fault leaves a trace, within the budget.**

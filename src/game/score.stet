@@ -23,40 +23,50 @@ spec fn survives(origin: Int, dirty: [DirtyRow], went_to: [Size?]) -> Bool {
   any at in 0..dirty.size { dirty[at].origin == origin and is_left(went_to, at) }
 }
 
-// What became of one parcel: how many rows it had in the dirty table, and the different positions
-// where those ended up.
-data Remains { dirty_rows: Size = 0, positions: List<Size> = [] }
+// For each dirty row, its position in the cleaned table, or none if it was deleted or merged away.
+fn places_kept(went_to: [Size?]) -> List<Size?> {
+  claim result.size == went_to.size
+  claim every at in 0..went_to.size {
+    result[at] == if is_left(went_to, at) { went_to[at] } else { none }
+  }
 
-fn remains_of(parcels: Size, dirty: [DirtyRow], cleaned: Cleaned) -> List<Remains> {
+  var places = List<Size?>(), taken = Set<Size>()
+  for done, went in went_to {
+    invariant every position in taken { went_to[..done].has(some(position)) }
+    invariant every at in 0..done {
+      if went_to[at] is some(position) { taken.has(position) }
+    }
+
+    places.push(if went is some(position) and taken.add(position) { went } else { none })
+  }
+
+  places
+}
+
+// For each parcel, the position of the first row of its own that's left.
+fn homes_of(parcels: Size, dirty: [DirtyRow], went_to: [Size?]) -> List<Size?> {
   claim result.size == parcels
   claim every origin in 0..parcels {
-    every position in result[origin].positions {
+    if result[origin] is none {
+      not survives(origin, dirty, went_to)
+    } else {
       any at in 0..dirty.size {
-        dirty[at].origin == origin and cleaned.went_to[at] == some(position)
+        dirty[at].origin == origin and is_left(went_to, at) and went_to[at] == result[origin]
       }
     }
   }
 
-  claim every at in 0..dirty.size {
-    if cleaned.went_to[at] is not none { not result[dirty[at].origin].positions.is_empty() }
-  }
-
-  var remains = List.filled(parcels, Remains {})
+  places = places_kept(went_to)
+  var homes = List.filled<Size?>(parcels, none)
   for at, row in dirty {
-    remains[row.origin].dirty_rows += 1
-    if cleaned.went_to[at] is some(position) { remains[row.origin].positions.push_unique(position) }
+    if homes[row.origin] is none { homes[row.origin] = places[at] }
   }
 
-  remains
-}
-
-// Deleting every row of a parcel earns nothing for its duplicates.
-fn Remains.duplicates_removed(self) -> Int {
-  if @positions.is_empty() { 0 } else { @dirty_rows - @positions.size }
+  homes
 }
 
 // One row of the dirty table, beside where it came from and where it ended up. `cleaned` is none if
-// no row of its parcel is left.
+// it was deleted, and no row of its parcel is left.
 pub data Followed { clean: Row, dirty: Row, cleaned: Row? }
 
 // A deleted row is followed to another row of the same parcel, if one is left. So deleting a
@@ -84,10 +94,10 @@ fn follow(clean: [Row], dirty: [DirtyRow], cleaned: Cleaned) -> List<Followed> {
     }
   }
 
-  remains = remains_of(clean.size, dirty, cleaned)
+  homes = homes_of(clean.size, dirty, cleaned.went_to)
   var followed = List<Followed>()
   for at, row in dirty {
-    position = cleaned.went_to[at] else remains[row.origin].positions.first()
+    position = cleaned.went_to[at] else homes[row.origin]
     followed.push(Followed {
       clean: clean[row.origin],
       dirty: row.row,
@@ -167,8 +177,13 @@ pub fn score(clean: [Row], dirty: [DirtyRow], cleaned: Cleaned) -> Report {
   )
   claim result.duplicates_removed + result.duplicates_left == dirty.size - clean.size
 
-  remains = remains_of(clean.size, dirty, cleaned)
-  removed = remains.sum(parcel => parcel.duplicates_removed())
+  places = places_kept(cleaned.went_to)
+  homes = homes_of(clean.size, dirty, cleaned.went_to)
+  var removed = 0
+  for at, row in dirty {
+    if places[at] is none and homes[row.origin] is not none { removed += 1 }
+  }
+
   report(follow(clean, dirty, cleaned), removed, dirty.size - clean.size - removed)
 }
 
