@@ -332,6 +332,17 @@ test "a player who leaves is withdrawn from a match that hasn't begun" with scen
   })
 }
 
+test "a match can't begin just after its cleaner has left" with scenarios {
+  with_server(() => {
+    (ann, bo) = (sign_up("ann"), sign_up("bo"))
+    path = arrange(ann, bo, "bo")
+    simulate(only: [], () => {
+      expect bo.delete("/me").status() == 204
+      expect ann.post("{path}/faults", all_in_grams).status() == 404
+    })
+  })
+}
+
 test "a match plays out after a player has left" with scenarios {
   with_server(() => {
     (ann, bo) = (sign_up("ann"), sign_up("bo"))
