@@ -343,6 +343,33 @@ test "a match can't begin just after its cleaner has left" with scenarios {
   })
 }
 
+// The library removes a member's matches in a later change, so these requests race with that.
+test "whoever leaves before a match begins, it's gone at once from its routes" with scenarios {
+  with_server(() => {
+    (ann, bo) = (sign_up("ann"), sign_up("bo"))
+    path = "/matches/{challenge(ann, "bo").text_at("id")}"
+    if each(false, true) { _ = bo.post("{path}/accept", "") }
+    (leaver, other) = each((ann, bo), (bo, ann))
+    requests = [
+      ("GET", "", ""),
+      ("GET", "/sample", ""),
+      ("GET", "/nights", ""),
+      ("POST", "/accept", ""),
+      ("POST", "/faults", all_in_grams),
+      ("POST", "/preview", to_kilograms),
+      ("PUT", "/steps", to_kilograms),
+      ("DELETE", "", ""),
+    ]
+
+    statuses = simulate(only: [], () => {
+      expect leaver.delete("/me").status() == 204
+      tasks.map(requests, ((method, part, body)) => other.call(method, path + part, body).status())
+    })
+
+    expect statuses == List.filled(requests.size, 404)
+  })
+}
+
 test "a match plays out after a player has left" with scenarios {
   with_server(() => {
     (ann, bo) = (sign_up("ann"), sign_up("bo"))
