@@ -1,26 +1,35 @@
 // How a route gets at a match: only as one of its two players.
 import error
+import server/members { Members }
 import ./duel { Match, Refusal }
 import ./game/referee { Objection, budget }
 import ./state { State }
 
 // Someone else's match gets 404, as if it didn't exist.
-pub fn own_match(state: State, player: Str, id: Str) -> Match {
+pub fn own_match(state: State, people: Members, player: Str, id: Str) -> Match {
   claim if succeeds { result.spoiler == player or result.cleaner == player }
+  claim if succeeds and not result.has_begun() {
+    people.get(result.spoiler) is not none and people.get(result.cleaner) is not none
+  }
 
   game = error.found(state.matches.get(id))
   if game.role_of(player) is none { fail error.not_found() }
+
+  // Leaving withdraws a match at once, though `State.remove_member` only removes it a moment later.
+  is_deserted = people.get(game.spoiler) is none or people.get(game.cleaner) is none
+  if is_deserted and not game.has_begun() { fail error.not_found() }
   game
 }
 
 // Makes a move in one of the player's matches, saves it, and returns the match as it now is.
 pub fn make_move(
   edit state: State,
+  people: Members,
   player: Str,
   id: Str,
   move: fn(edit Match) fails Refusal,
 ) -> Match {
-  var game = own_match(state, player, id)
+  var game = own_match(state, people, player, id)
   move(edit game) catch refusal { fail explained(refusal) }
   state.matches.put(id, game)
   game

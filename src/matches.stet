@@ -71,13 +71,15 @@ fn list(caller: SignedIn<Text>, request: Request, paging: Paging) -> MatchList {
 }
 
 fn show(caller: SignedIn<Text>, id: Str) -> MatchView {
-  game = access.own_match(database.state(), caller.id, id)
-  views.match_view(id, game, caller.id, database.members())
+  people = database.members()
+  game = access.own_match(database.state(), people, caller.id, id)
+  views.match_view(id, game, caller.id, people)
 }
 
 fn accept(caller: SignedIn<Text>, request: Request, id: Str) -> Response {
   database.write(request, caller, (state, tx) => {
-    accepted = access.make_move(edit state, tx.user_id, id, game => game.accept(tx.user_id))
+    accepted =
+      access.make_move(edit state, tx.members, tx.user_id, id, game => game.accept(tx.user_id))
     http.json_of(200, views.match_view(id, accepted, tx.user_id, tx.members))
   })
 }
@@ -85,7 +87,7 @@ fn accept(caller: SignedIn<Text>, request: Request, id: Str) -> Response {
 // This is also how a challenge is declined.
 fn withdraw(caller: SignedIn<Text>, request: Request, id: Str) -> Response {
   database.write(request, caller, (state, tx) => {
-    game = access.own_match(state, tx.user_id, id)
+    game = access.own_match(state, tx.members, tx.user_id, id)
     if game.has_begun() { fail access.explained(Refusal.wrong_phase(game.phase())) }
     state.matches.remove(id)
     http.empty(204)

@@ -31,7 +31,7 @@ pub fn add_routes(edit router: http.Router<Text>) {
 }
 
 fn sample_rows(player: Str, id: Str) -> List<Row> {
-  game = access.own_match(database.state(), player, id)
+  game = access.own_match(database.state(), database.members(), player, id)
   game.sample_for(player) catch refusal { fail access.explained(refusal) }
 }
 
@@ -40,7 +40,7 @@ fn sample(caller: SignedIn<Text>, id: Str) -> TableView {
 }
 
 fn nights(caller: SignedIn<Text>, id: Str) -> NightsView {
-  views.nights_view(access.own_match(database.state(), caller.id, id))
+  views.nights_view(access.own_match(database.state(), database.members(), caller.id, id))
 }
 
 data NewFaults is Json { faults: Faults }
@@ -49,6 +49,7 @@ fn spoil(caller: SignedIn<Text>, request: Request, id: Str, new: NewFaults) -> R
   database.write(request, caller, (state, tx) => {
     spoiled = access.make_move(
       edit state,
+      tx.members,
       tx.user_id,
       id,
       game => game.spoil(tx.user_id, new.faults, tx.now),
@@ -63,6 +64,7 @@ fn submit_steps(caller: SignedIn<Text>, request: Request, id: Str, new: NewSteps
   database.write(request, caller, (state, tx) => {
     submitted = access.make_move(
       edit state,
+      tx.members,
       tx.user_id,
       id,
       game => game.submit_steps(tx.user_id, new.steps, tx.now),

@@ -110,13 +110,14 @@ pub proof fn faults_change_no_answer(
 
 type Lookup = found(Match) | refused(error.Error)
 
-fn look_up(state: State, viewer: Str, id: Str) -> Lookup {
-  :found(access.own_match(state, viewer, id) catch refusal { return :refused(refusal) })
+fn look_up(state: State, people: Members, viewer: Str, id: Str) -> Lookup {
+  :found(access.own_match(state, people, viewer, id) catch refusal { return :refused(refusal) })
 }
 
 // Whichever match someone asks for, they can't tell whether other people's match is there.
 pub fn others_match_changes_no_answer(
   edit state: State,
+  people: Members,
   viewer: Str,
   asked_id: Str,
   id: Str,
@@ -125,8 +126,8 @@ pub fn others_match_changes_no_answer(
 
   game = state.matches.get(id) else return proof_only(true)
   if viewer == game.spoiler or viewer == game.cleaner { return proof_only(true) }
-  before = look_up(state, viewer, asked_id)
+  before = look_up(state, people, viewer, asked_id)
   state.matches.remove(id)
-  after = look_up(state, viewer, asked_id)
+  after = look_up(state, people, viewer, asked_id)
   proof_only(identical(before, after))
 }
