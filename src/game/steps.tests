@@ -76,3 +76,9 @@ test "rows are followed through deletions and merges" {
   expect cleaned.rows == with_notes(["b", "c", "c"])
   expect cleaned.went_to == [none, none, some(0), some(1), none, some(0), some(2)]
 }
+
+test "steps can't lengthen a cell past 100 bytes" {
+  zeros = "0".repeat(100)
+  grow = Step { repair: :replace(Replacement { column: :note, find: "0", text: zeros }) }
+  expect run(List.filled(max_steps, grow), with_notes(["0"])).rows[0].get(:note).size == 100
+}
