@@ -84,6 +84,9 @@ fn Repair.apply(self, edit row: Row) -> Fate {
     else => result is :stays
   }
 
+  // No repair makes a cell long, so a night's work is limited, whatever the steps.
+  claim if has_short_cells(old row) { has_short_cells(row) }
+
   match self {
     :trim(it) => row.set(it.column, row.get(it.column).trim())
     :lower_case(it) => row.set(it.column, row.get(it.column).lower_ascii())
@@ -206,6 +209,10 @@ spec fn is_followed(step: Step, dirty: [Row], at: Int, rows: [Row], went: Size?)
       and every column in it.on { last.get(column) == row.get(column) }
     else => last == edited(step.repair, row)
   }
+}
+
+spec fn has_short_cells(row: Row) -> Bool {
+  every cell in row.cells { cell.size <= 100 }
 }
 
 spec fn is_key_of(key: [Text], row: Row, on: [Column]) -> Bool {
