@@ -61,7 +61,7 @@ A refusal looks like `{"error":"no_trace","message":"faults[0] leaves no trace i
 
 **Spoiling.** Play 1 to 8 faults, for at most 200 points. Each has a `kind`, a `column` and the `percent` of parcels that it strikes, and may keep to one `depot`, one `carrier` or both. Its price is its kind's rate times its percent, divided by 4 for a depot and by 3 for a carrier, and rounded up. Each fault has to leave a trace in the sample: an extra row, or a cell that breaks its column's rule and wouldn't without that fault.
 
-**Cleaning.** Submit up to 20 steps, which run in order. Each makes its `repair` on the rows that meet all of its `when` conditions and none of its `unless`, with up to 4 of each. A text in a step has at most 100 bytes.
+**Cleaning.** Submit up to 20 steps, which run in order. Each makes its `repair` on the rows that meet all of its `when` conditions and none of its `unless`, with up to 4 of each. A text in a step has at most 100 bytes, and a repair that would make a cell longer than that keeps the first 100.
 
 **Scoring.** Nights are at midnight UTC, from the first that's over 12 hours after the faults went in. Each cell of each hidden row is compared, as text, with its clean original. A merge keeps the first row, and the others are gone, and are judged by that one. A deleted row is judged by the first row of the same parcel that's left, and if there's none, all of its cells are wrong.
 

@@ -50,13 +50,16 @@ fn spoiled_match(ann: web.Client, bob: web.Client) -> Text {
   panic("the faults were always refused")
 }
 
-// Every condition is tested, and every step lengthens every name.
+// Every condition is tested, and every step puts one more mark into every name, which is then as
+// long as a cell can be.
 fn longest_steps() -> Text {
   text = `\u0001`.repeat(100)
   when = repeated(`{"test":"is_date","column":"ordered"}`, 4)
   unless = repeated(`{"test":"equals","column":"id","text":"TEXT"}`.replace("TEXT", text), 4)
-  repair =
-    `{"do":"replace","column":"customer","find":" ","text":"TEXT"}`.replace("TEXT", " {text[6..]}")
+  repair = `{"do":"replace","column":"customer","find":" ","text":"TEXT"}`.replace(
+    "TEXT",
+    "# {text[12..]}",
+  )
   step = "\{\"when\":[{when}],\"unless\":[{unless}],\"repair\":{repair}}"
   "\{\"steps\":[{repeated(step, 20)}]}"
 }
@@ -70,7 +73,8 @@ fn main() {
   if sample.rows.size < 48 { panic("a fault left no trace") }
 
   preview = bob.post_json<Table>("/matches/{id}/preview", longest_steps())
-  if not preview.rows.all(row => row[1].size > 20 * 99) { panic("a step didn't run") }
+  if not preview.rows.all(row => row[1].count("#") == 20) { panic("a step didn't run") }
+  if not preview.rows.all(row => row[1].size == 100) { panic("a name wasn't cut short") }
   _ = bob.request("/matches/{id}/steps", web.Request {
     method: "PUT",
     body: :json(longest_steps()),

@@ -7,6 +7,7 @@ import ./parcels { Amount, Column, Row, column_count }
 
 pub const max_steps = 20
 pub const max_conditions = 4
+const max_cell_size = 100
 
 pub type Snippet = Text where it.size <= 100
 pub type Needle = Text where 1 <= it.size <= 100
@@ -88,15 +89,16 @@ fn Repair.apply(self, edit row: Row) -> Fate {
   claim if has_short_cells(old row) { has_short_cells(row) }
 
   match self {
-    :trim(it) => row.set(it.column, row.get(it.column).trim())
-    :lower_case(it) => row.set(it.column, row.get(it.column).lower_ascii())
-    :title_case(it) => row.set(it.column, title_case(row.get(it.column)))
-    :replace(it) => row.set(it.column, replace_first(row.get(it.column), it.find, it.text))
-    :set(it) => row.set(it.column, it.text)
+    :trim(it) => overwrite(edit row, it.column, row.get(it.column).trim())
+    :lower_case(it) => overwrite(edit row, it.column, row.get(it.column).lower_ascii())
+    :title_case(it) => overwrite(edit row, it.column, title_case(row.get(it.column)))
+    :replace(it) =>
+      overwrite(edit row, it.column, replace_first(row.get(it.column), it.find, it.text))
+    :set(it) => overwrite(edit row, it.column, it.text)
     :divide(it) => if divided(row.get(it.column), it.by) is some(amount) {
-      row.set(it.column, amount.text())
+      overwrite(edit row, it.column, amount.text())
     }
-    :swap_day_month(it) => row.set(it.column, cells.swap_day_month(row.get(it.column)))
+    :swap_day_month(it) => overwrite(edit row, it.column, cells.swap_day_month(row.get(it.column)))
     :swap_columns(it) => row.cells.swap(Int(it.column), Int(it.other))
     :shift_left(it) => shift_left(edit row, it.column)
     :delete_row => return :goes
@@ -104,6 +106,12 @@ fn Repair.apply(self, edit row: Row) -> Fate {
   }
 
   :stays
+}
+
+// Every later condition reads the cell, while other players' moves wait for the night to be scored.
+// No clean value is nearly this long, so a cell that's cut short was wrong anyway.
+fn overwrite(edit row: Row, column: Column, take text: Text) {
+  row.set(column, text.first_bytes(max_cell_size))
 }
 
 fn title_case(cell: Str) -> Text {
@@ -116,7 +124,6 @@ fn title_case(cell: Str) -> Text {
   cased
 }
 
-// Replacing every match would let twenty steps grow a cell exponentially.
 fn replace_first(cell: Str, find: Str, text: Str) -> Text {
   (before, some(after)) = cell.cut_text(find) else return cell
   "{before}{text}{after}"

@@ -82,3 +82,9 @@ test "steps can't lengthen a cell past 100 bytes" {
   grow = Step { repair: :replace(Replacement { column: :note, find: "0", text: zeros }) }
   expect run(List.filled(max_steps, grow), with_notes(["0"])).rows[0].get(:note).size == 100
 }
+
+test "a cell is cut short between two characters" {
+  replace = `{"do":"replace","column":"note","find":"a","text":"TEXT"}`
+  expect repaired("aé", replace.replace("TEXT", "b".repeat(98))) == "b".repeat(98) + "é"
+  expect repaired("aé", replace.replace("TEXT", "b".repeat(99))) == "b".repeat(99)
+}
