@@ -83,9 +83,13 @@ pub fn nights_view(game: Match) -> NightsView {
 }
 
 fn night_view(night: Night) -> NightView {
+  claim result.at == night.at
+  claim result.cells.kept == night.report.columns.sum(counts => counts.kept)
   claim result.cells.rescued == night.report.columns.sum(counts => counts.rescued)
   claim result.cells.left_wrong == night.report.columns.sum(counts => counts.left_wrong)
   claim result.cells.damaged == night.report.columns.sum(counts => counts.damaged)
+  claim result.duplicates_removed == night.report.duplicates_removed
+  claim result.duplicates_left == night.report.duplicates_left
   claim result.cleaner_points == night.report.cleaner_share()
   claim result.spoiler_points == night.report.spoiler_share()
 
