@@ -13,7 +13,7 @@ pub table Kind      | rate: Int | effect: Str {
   in_cents          | 2         | "12.50 becomes 1250."
   decimal_comma     | 1         | "12.50 becomes 12,50."
   shifted_columns   | 3         | "Cells from this column on move right, and the note falls off."
-  near_duplicate    | 2         | "The row comes again at the end, with a typo in this column."
+  near_duplicate    | 2         | "The row comes again at the end, with a typo in this column, unless that's a blank or a number like 1.99."
   typo              | 1         | "Two characters near the end change places: leeds becomes leesd."
   shouting          | 1         | "The cell is in capitals."
   stray_space       | 1         | "The cell ends with a space."

@@ -37,6 +37,12 @@ test "a near-duplicate has the row's other faults, and comes at the end" {
   expect rows[2].row == changed(rows[0].row, :id, "P-10243")
 }
 
+test "a copy is exact if its cell has no two neighbors to swap" {
+  clean = changed(parcel(), :weight_kg, each("2.33", "5.00", ""))
+  spoiled = spoil(Original { ..unlucky(), clean }, [everywhere(:near_duplicate, :weight_kg)])
+  expect spoiled.copies == [clean]
+}
+
 test "a fault keeps to its percent, and to the depot and carrier of the clean row" {
   fault = Fault {
     kind: :in_cents,
