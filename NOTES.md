@@ -3,10 +3,12 @@
 ## Open questions
 SPEC.md is a short brief, so these were decided here. The owner may want them otherwise.
 - **What is a week?** Seven midnights (UTC), counted from when the faults go in, and not a calendar week.
-- **What is a trace?** The cleaner never sees clean rows, so a changed value isn't enough. The sample has to show an extra row, or a cell that breaks its column's published rule and wouldn't without that fault. This also refuses a fault that only touches cells which another fault has already made look wrong.
-- **What does harm cost?** 3 points a cell, where a rescue earns 1.
+- **What is a trace?** The cleaner never sees clean rows, so a changed value isn't enough. The sample has to show an extra row, or a cell that breaks its column's published rule and wouldn't without that fault. This also refuses a fault that only touches cells which another fault has already made look wrong. So `shouting` and `stray_space` on every customer are refused together, though both can be seen. The alternative is to count each way of breaking a rule as a trace.
+- **What does harm cost?** 3 points a cell, where a rescue earns 1. A step that harms some cells still gains overall if it rescues over three times as many, and a wrong cell counts again in each copy of its row.
 - **Which night counts?** All seven, added up. If only the best or the last counted, harm on the other nights would be free.
 - **Who should usually win?** At these prices, a cleaner who finds every fault wins comfortably, and the spoiler wins by what the cleaner misses or damages. There is no league table.
+- **Should the spoiler have a deadline?** There's none, and nobody is notified. A spoiler can wait for weeks and move while the cleaner is away, who then loses nights. The alternative is to withdraw a match that hasn't begun after some days.
+- **Should a member be able to block a challenger?** They can only decline, and may be challenged again at once.
 
 ## Rules that must always hold
 1. Every hidden cell is compared exactly with its clean original, following its row through merges and deletions.

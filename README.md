@@ -79,11 +79,11 @@ A duplicate row is also worth a point: to the cleaner if it's gone and its parce
 These follow the six rules in NOTES.md. A proof covers every input, for the calls that return, and trusts the libraries, such as the store and the readers of dates and numbers.
 
 **1. Every hidden cell is compared with its clean original.**
-- *Proved:* A night scores 500 parcels from the match's hidden seed, with its faults and steps. Each dirty row is tied to the parcel that it came from. One step deletes, edits or merges only the rows that it picks, merges only those that agree in its columns, and records where each went. A row that no step picks is found again unchanged. Given where the steps left each row, every cell is counted once, as kept, rescued, left wrong or damaged, by exact comparison with its own parcel's clean row.
+- *Proved:* A night scores 500 parcels from the match's hidden seed, with its faults and steps. Each dirty row is tied to the parcel that it came from. One step deletes, edits or merges only the rows that it picks, merges only those that agree in its columns, and records where each went. A row that no step picks is found again unchanged. Given where the steps left each row, every cell is counted once, as kept, rescued, left wrong or damaged, by exact comparison with its own parcel's clean row. A deleted row is never judged by another parcel's. No repair makes a cell longer than 100 bytes.
 - *Only tested:* Following a picked row through several steps, and which row a merge keeps, against a plain model. The generated table, and what each fault, condition and edit does.
 
 **2. Harm always costs points.**
-- *Proved:* Harming a correct value lowers the cleaner's points for a night by at least 3, and doesn't lower the spoiler's, beside an outcome that keeps it, has every other cell at least as right, and clears the same number of duplicates. A duplicate earns its point exactly when it's gone and its parcel isn't, so deleting a parcel, or merging it into another, earns none. The week's points are the plain sum of its nights, even those below zero, and after seven the higher total wins. The records that are sent have those points and that winner.
+- *Proved:* Harming a correct value lowers the cleaner's points for a night by at least 3, and doesn't lower the spoiler's, beside an outcome that keeps it, has every other cell at least as right, and clears the same number of duplicates. A duplicate earns its point exactly when it's gone and its parcel isn't, so deleting a parcel, or merging it into another, earns none. The week's points are the plain sum of its nights, even those below zero, and after seven the higher total wins. The records that are sent have those points, each night's totals and that winner.
 - *Only tested:* The JSON that's made from those records, and a report's counts by column.
 
 **3. Every fault leaves a trace, within the budget.**
@@ -102,6 +102,7 @@ These follow the six rules in NOTES.md. A proof covers every input, for the call
 
 **6. Players take turns, and make their own moves.**
 - *Proved, for every route and job:* A match starts as a challenge by its challenger, to someone else. Only the opponent accepts it, only the spoiler plays faults, only the cleaner changes steps, and only its players withdraw it, before it has begun. Given a pair's last match, the next comes after it's over, and has the other spoiler.
+- *Proved:* Once a player has left, looking up a match of theirs that hasn't begun finds nothing.
 - *Only tested:* Finding that last match, against a plain list. Signing in. That each route accepts a valid request, and saves what was sent.
 
 The rules in `State.rules`, which are most of 5 and 6, are also checked at every change to the data.
