@@ -36,7 +36,11 @@ pub fn draw_seeds() -> Seeds {
   Seeds { sample: Random.below(Int.max_value()), hidden: Random.below(Int.max_value()) }
 }
 
-pub data Night { at: Moment, report: Report }
+// `steps` are those that it was scored with, or none if it was played before they were kept.
+pub type Night { pub readonly at: Moment, pub readonly report: Report, steps: Steps? = none }
+
+pub Night is store.Row
+pub Night is Equal
 
 // The players are members' ids.
 pub type Match {
@@ -159,15 +163,17 @@ pub fn Match.play_due_nights(edit self, now: Moment) {
   claim if not (old self).is_due(now) { identical(self, old self) }
 
   while @next_night is some(at) and at <= now {
-    @nights.push(Night { at, report: @night_report(@nights.size) })
+    @nights.push(Night { at, report: @night_report(@nights.size), steps: @steps })
     @next_night = if @nights.size < night_count { at + 24h } else { none }
   }
 }
 
-// Each night that's new was scored on its own hidden rows, with the steps that were already in.
+// Each night that's new was scored on its own hidden rows, with the steps that were already in,
+// and keeps those steps.
 spec fn Match.has_true_reports_since(self, earlier: Match) -> Bool {
   every night in earlier.nights.size..@nights.size {
     @nights[night].report == earlier.night_report(night)
+      and @nights[night].steps == some(earlier.steps)
   }
 }
 

@@ -34,6 +34,14 @@ test "steps that come at midnight are too late for that night, even if it hasn't
   expect late.nights.map(night => night.report.total().rescued) == [0, 500]
 }
 
+test "each night keeps the steps that it was scored with, even if there were none" {
+  var game = in_grams()
+  game.submit_steps("bo", to_kilograms(), hour(24))
+  game.submit_steps("bo", [Step { repair: :delete_row }], hour(24 * 3))
+  expect game.nights.map(night => night.steps)
+    == [some([]), some(to_kilograms()), some(to_kilograms())]
+}
+
 test "there are seven nights, on different rows, however late they're played" {
   var game = in_grams(percent: 50)
   expect game.submit_steps("bo", to_kilograms(), hour(24 * 7)) fails :wrong_phase(:finished)

@@ -106,6 +106,17 @@ test "what has been played can't be taken back" {
   expect not is_allowed(player, after_one_night(spoiled()), spoiled())
 }
 
+test "a night's steps can't be changed, even for others that score the same" {
+  var one = spoiled(), other = spoiled()
+  delete_all = Step { repair: :delete_row }
+  one.submit_steps("bo", [delete_all], Moment.epoch())
+  other.submit_steps("bo", [delete_all, delete_all], Moment.epoch())
+  one.submit_steps("bo", [], Moment.epoch() + 24h)
+  other.submit_steps("bo", [], Moment.epoch() + 24h)
+  expect one.nights[0].report == other.nights[0].report
+  expect not is_allowed("bo", one, other, hours: 24)
+}
+
 test "no night is played early, and no steps come in late" {
   expect is_allowed("", spoiled(), after_one_night(spoiled()), hours: 24)
   expect not is_allowed("", spoiled(), after_one_night(spoiled()), hours: 23)
