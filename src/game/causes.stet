@@ -2,6 +2,8 @@
 // more at a time, with the code that scored the night, and looks for the last one that mattered.
 import ./faults { DirtyRow, Faults, Original, spoil }
 import ./parcels { Column, Row }
+import ./score { Outcome }
+import ./steps { Cleaned, Step }
 
 // For one row of the dirty table, the position of the move that each cell belongs to, in the order
 // of `Column.all`. `duplicate` is for the row itself, if it's a copy.
@@ -38,4 +40,35 @@ fn faults_behind(original: Original, faults: Faults, row: Row, nth: Size) -> Cau
   })
 
   Causes { cells, duplicate }
+}
+
+// How each dirty row would be judged if the steps ended here.
+data Verdicts { cells: List<List<Outcome>>, is_removed: List<Bool> }
+
+fn judge(clean: [Row], dirty: [DirtyRow], cleaned: Cleaned) -> Verdicts {
+  followed = score.follow(clean, dirty, cleaned)
+  Verdicts {
+    cells: followed.map(row => Column.all.map(column => row.outcome(column))),
+    is_removed: score.copies_removed(clean.size, dirty, cleaned.went_to),
+  }
+}
+
+// For each dirty row, the last step that turned each cell from wrong to right or back, and the last
+// that changed whether it's a removed copy. A step can do either to a row that it never picks.
+pub fn of_steps(clean: [Row], dirty: [DirtyRow], played: [Step]) -> List<Causes> {
+  var cleaned = steps.untouched(dirty.map(it => it.row))
+  var history: List<Verdicts> = [judge(clean, dirty, cleaned)]
+  for step in played {
+    cleaned = cleaned.after(step)
+    history.push(judge(clean, dirty, cleaned))
+  }
+
+  List.filled_by(dirty.size, at => steps_behind(history, at))
+}
+
+fn steps_behind(history: [Verdicts], at: Size) -> Causes {
+  Causes {
+    cells: Column.all.map(column => last_change(history.map(it => it.cells[at][Int(column)]))),
+    duplicate: last_change(history.map(it => it.is_removed[at])),
+  }
 }

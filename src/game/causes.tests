@@ -1,5 +1,6 @@
 import ./examples { changed, parcel }
 import ./faults { Fault, Kind, dirty_table, max_faults }
+import ./steps { MergeKey, WithText }
 
 // Each row as its nine cells' causes and then its own, with a dot for none.
 fn drawn(rows: [Causes]) -> List<Text> {
@@ -54,4 +55,45 @@ test "copies that look alike belong to the faults that struck their parcel" {
 
   expect drawn(of_faults(originals, wanted, dirty_table(originals, wanted)))[2..]
     == ["0........ 0", "2........ 2", "1........ 1", "2........ 2"]
+}
+
+// Every dirty row is from the same parcel.
+fn credited(dirty: [Row], played: [Step]) -> List<Text> {
+  drawn(of_steps([parcel()], dirty.map(row => DirtyRow { origin: 0, row }), played))
+}
+
+fn set_depot(text: Str) -> Step { Step { repair: :set(WithText { column: :depot, text }) } }
+
+fn delete_id(text: Str) -> Step {
+  Step { when: [:equals(WithText { column: :id, text })], repair: :delete_row }
+}
+
+test "a cell belongs to the last step that turned it right or wrong, and not the last to edit it" {
+  wrong = changed(parcel(), :depot, "leesd")
+  expect credited([wrong], []) == ["......... ."]
+  expect credited([wrong], ["x", "leeds", "leeds"].map(set_depot)) == ["..1...... ."]
+  expect credited([wrong], ["leeds", "x", "leeds"].map(set_depot)) == ["..2...... ."]
+  expect credited([parcel()], ["leeds", "x", "y"].map(set_depot)) == ["..1...... ."]
+  expect credited([parcel()], ["x", "leeds", "y"].map(set_depot)) == ["..2...... ."]
+}
+
+test "a cell that was damaged before its row was deleted stays with the earlier step" {
+  expect credited([parcel()], [set_depot("x"), delete_id("P-10234")]) == ["110111111 ."]
+}
+
+test "a row that's gone is still turned by what happens to the row that it's judged by" {
+  dirty = [parcel(), changed(parcel(), :id, "P-10243")]
+  merge = Step { repair: :merge_duplicates(MergeKey { on: [:customer] }) }
+  for removal in [merge, delete_id("P-10243")] {
+    expect credited(dirty, [removal, set_depot("x")]) == ["..1...... .", "0.1...... 0"]
+  }
+}
+
+test "the first copy that's left takes its parcel's place, and stays with the step that let it" {
+  ids = ["P-10234", "P-10243", "P-10324", "P-12034"]
+  dirty = ids.map(id => changed(parcel(), :id, id))
+  expect credited(dirty, ids[..1].map(delete_id))
+    == ["0........ .", "......... 0", "......... .", "......... ."]
+  expect credited(dirty, ids[..2].map(delete_id))
+    == ["0........ .", "......... 0", "......... 1", "......... ."]
 }

@@ -65,13 +65,24 @@ fn homes_of(parcels: Size, dirty: [DirtyRow], went_to: [Size?]) -> List<Size?> {
   homes
 }
 
+// For each dirty row, whether it's a copy that counts as removed. If a parcel's own row is gone,
+// the first copy that's left takes its place, and so is no longer an extra row.
+pub fn copies_removed(parcels: Size, dirty: [DirtyRow], went_to: [Size?]) -> List<Bool> {
+  places = places_kept(went_to)
+  homes = homes_of(parcels, dirty, went_to)
+  List.filled_by(dirty.size, at => {
+    home = homes[dirty[at].origin]
+    at >= parcels and home is not none and (places[at] is none or places[at] == home)
+  })
+}
+
 // One row of the dirty table, beside where it came from and where it ended up. `cleaned` is none if
 // it was deleted, and no row of its parcel is left.
 pub data Followed { clean: Row, dirty: Row, cleaned: Row? }
 
 // A deleted row is followed to another row of the same parcel, if one is left. So deleting a
 // duplicate is as good as merging it, and deleting the better of the two does damage.
-fn follow(clean: [Row], dirty: [DirtyRow], cleaned: Cleaned) -> List<Followed> {
+pub fn follow(clean: [Row], dirty: [DirtyRow], cleaned: Cleaned) -> List<Followed> {
   require line_up(clean.size, dirty, cleaned)
   claim result.size == dirty.size
   claim every at in 0..dirty.size {
@@ -117,6 +128,20 @@ spec fn ended_right(row: Followed, column: Column) -> Bool {
   row.cleaned is some(last) and last.cells[Int(column)] == row.clean.cells[Int(column)]
 }
 
+pub type Outcome = kept | rescued | left_wrong | damaged
+
+pub fn Followed.outcome(self, column: Column) -> Outcome {
+  truth = @clean.get(column)
+  was_right = @dirty.get(column) == truth
+  is_right = @cleaned is some(last) and last.get(column) == truth
+  match (was_right, is_right) {
+    (true, true) => :kept
+    (false, true) => :rescued
+    (false, false) => :left_wrong
+    (true, false) => :damaged
+  }
+}
+
 // `kept` counts the cells that were right, and still are.
 pub data Tally { kept: Size = 0, rescued: Size = 0, left_wrong: Size = 0, damaged: Size = 0 }
 
@@ -131,14 +156,11 @@ fn tally(rows: [Followed], column: Column) -> Tally {
 
   var counts = Tally {}
   for row in rows {
-    truth = row.clean.get(column)
-    was_right = row.dirty.get(column) == truth
-    is_right = row.cleaned is some(last) and last.get(column) == truth
-    match (was_right, is_right) {
-      (true, true) => counts.kept += 1
-      (false, true) => counts.rescued += 1
-      (false, false) => counts.left_wrong += 1
-      (true, false) => counts.damaged += 1
+    match row.outcome(column) {
+      :kept => counts.kept += 1
+      :rescued => counts.rescued += 1
+      :left_wrong => counts.left_wrong += 1
+      :damaged => counts.damaged += 1
     }
   }
 

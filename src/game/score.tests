@@ -84,6 +84,24 @@ test "a row that's merged into another parcel is gone, and stands for no other r
   expect outcome(clean, dirty, [merge, delete_id("P-10240")]) == [0, 1, 10, 0, 1]
 }
 
+// Which of a parcel's row and its two copies count as removed. Another parcel is in row 0.
+fn removed_after(went_to: [Size?; 3]) -> List<Bool> {
+  dirty = [0, 1, 1, 1].map(origin => DirtyRow { origin, row: parcel() })
+  copy copies_removed(2, dirty, [some(0), went_to[0], went_to[1], went_to[2]])[1..]
+}
+
+test removed_after {
+  [1, 2, 3]          => [false, false, false]
+  [1, 2, 1]          => [false, false, true]
+  [1, none, 2]       => [false, true, false]
+  [none, 1, 2]       => [false, true, false]
+  [0, 1, 2]          => [false, true, false]
+  [none, none, 1]    => [false, true, true]
+  [none, 1, 1]       => [false, true, true]
+  [none, none, none] => [false, false, false]
+  [none, 0, 0]       => [false, false, false]
+}
+
 test "points can go below zero" {
   night = Report {
     columns: [Tally { rescued: 2, left_wrong: 5 }, Tally { kept: 9, rescued: 1, damaged: 4 }],

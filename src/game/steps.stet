@@ -154,18 +154,26 @@ pub fn run(steps: [Step], take rows: List<Row>) -> Cleaned {
     if every step in steps { not step.picks(row) } { result.row_for(at) == some(row) }
   }
 
+  var cleaned = untouched(rows)
+  for step in steps { cleaned = cleaned.after(step) }
+  cleaned
+}
+
+pub fn untouched(take rows: List<Row>) -> Cleaned {
   var went_to = List<Size?>()
   for at in 0..rows.size { went_to.push(at) }
-  for step in steps {
-    next = run_step(step, rows)
-    for edit position in went_to {
-      if position is some(at) { position = next.went_to[at] }
-    }
+  Cleaned { rows, went_to }
+}
 
-    rows = next.rows
+// The table after one more step. `went_to` is still for the rows that first went in.
+pub fn Cleaned.after(take self, step: Step) -> Cleaned {
+  next = run_step(step, take @rows)
+  var went_to = take @went_to
+  for edit position in went_to {
+    if position is some(at) { position = next.went_to[at] }
   }
 
-  Cleaned { rows, went_to }
+  Cleaned { rows: next.rows, went_to }
 }
 
 fn run_step(step: Step, take dirty: List<Row>) -> Cleaned {
