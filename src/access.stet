@@ -40,6 +40,8 @@ pub fn explained(refusal: Refusal) -> error.Error {
     :not_your_move => error.forbidden("that's for your opponent to do", code: "not_your_move")
     :wrong_phase(phase) => error.conflict("the match's phase is {phase}", code: "wrong_phase")
     :unfair(objection) => explained_objection(objection)
+    :no_such_night => error.not_found()
+    :no_debrief => error.conflict("that night's steps weren't kept", code: "no_debrief")
   }
 }
 

@@ -4,6 +4,7 @@ part proofs/harm, proofs/traces
 
 import time
 import server/store
+import ./game/debrief { FaultShare, Replay, StepShare }
 import ./game/faults { Faults, Original, Spoiled, dirty_table, draw_originals, spoil }
 import ./game/parcels { Column, Row, keeps_rule }
 import ./game/referee { Objection }
@@ -20,7 +21,12 @@ pub type Phase = invited | spoiling | cleaning | finished
 
 pub type Winner = spoiler | cleaner | draw
 
-pub type Refusal = not_your_move | wrong_phase(Phase) | unfair(Objection)
+pub type Refusal =
+  | not_your_move
+  | wrong_phase(Phase)
+  | unfair(Objection)
+  | no_such_night
+  | no_debrief
 
 // Rows aren't stored. They're drawn again from these whenever they're needed. They're independent,
 // so the sample tells nothing about the hidden rows.
@@ -228,6 +234,27 @@ pub fn Match.steps_for(self, player: Str) -> Steps? {
 
 fn Match.may_see_moves(self, player: Str, made_by: Role) -> Bool {
   @role_of(player) is some(role) and (role == made_by or @phase() is :finished)
+}
+
+// A list is none while its moves are a secret from the viewer.
+pub data Debrief { by_step: List<StepShare>?, by_fault: List<FaultShare>? }
+
+// Nights are numbered from 1.
+pub fn Match.debrief_for(self, player: Str, number: Int) -> Debrief {
+  night = @replay(number, @steps_on_night(player, number))
+  Debrief {
+    by_step: if @may_see_moves(player, :cleaner) { night.by_step() } else { none },
+    by_fault: if @may_see_moves(player, :spoiler) { night.by_fault() } else { none },
+  }
+}
+
+fn Match.steps_on_night(self, player: Str, number: Int) -> Steps {
+  if @role_of(player) is none or not (1 <= number <= @nights.size) { fail Refusal.no_such_night }
+  @nights[number - 1].steps else fail Refusal.no_debrief
+}
+
+fn Match.replay(self, number: Int, take played: Steps) -> Replay {
+  Replay(draw_originals(@seeds.hidden, number - 1, hidden_size), @faults, played)
 }
 
 // Every night counts, so a later one can't wipe out the cost of harm.

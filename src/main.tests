@@ -323,6 +323,128 @@ test "a finished match shows both sides' moves, and the next one swaps the roles
   })
 }
 
+const all_copied = `{"faults":[{"kind":"near_duplicate","column":"depot","percent":100}]}`
+const merge = `{"repair":{"do":"merge_duplicates","on":["id"]}}`
+
+fn step_list(steps: [Str]) -> Text { "\{\"steps\":[{steps.join(",")}]}" }
+
+// Plays two nights against a copy of every row. The copies are merged, and on the second night
+// every row is then deleted.
+fn merged_then_deleted(ann: TestClient, bo: TestClient) -> Text {
+  path = arrange(ann, bo, "bo")
+  expect ann.post("{path}/faults", all_copied).status() == 200
+  expect bo.put("{path}/steps", step_list([merge])).status() == 200
+  skip_ahead(day)
+  expect bo.put("{path}/steps", step_list([merge, `{"repair":{"do":"delete_row"}}`])).status()
+    == 200
+  skip_ahead(day)
+  path
+}
+
+test "a night is explained with its own steps, whatever comes after it" with scenarios {
+  with_server(() => {
+    (ann, bo) = (sign_up("ann"), sign_up("bo"))
+    path = merged_then_deleted(ann, bo)
+    first = bo.get("{path}/nights/1/debrief")
+    expect first.body
+      == `{"by_step":[{"step":{"when":[],"unless":[],"repair":{"do":"merge_duplicates","on":["id"]}},`
+        + `"rescued":500,"damaged":0,"duplicates_removed":500,"points":1000}],"by_fault":null}`
+    second = bo.get("{path}/nights/2/debrief")
+    expect second.int_at("by_step.0.points") == 0 and second.int_at("by_step.1.points") == -25_500
+    expect ann.get("{path}/nights/2/debrief").body
+      == `{"by_step":null,"by_fault":[{"fault":{"kind":"near_duplicate","column":"depot","percent":100},`
+        + `"price":200,"rescued":0,"left_wrong":500,"duplicates_removed":0,"duplicates_left":500,"points":1000}]}`
+
+    // A night with no steps is explained too, and isn't taken for one whose steps weren't kept.
+    _ = bo.put("{path}/steps", step_list([]))
+    skip_ahead(day)
+    power_loss()
+    start([])
+    expect bo.get("{path}/nights/1/debrief").body == first.body
+    expect bo.get("{path}/nights/3/debrief").json_at("by_step") == "[]"
+
+    skip_ahead(day * 3)
+    expect ann.get("{path}/nights/1/debrief").json_at("by_step") == "null"
+    expect bo.get("{path}/nights/6/debrief").json_at("by_fault") == "null"
+
+    skip_ahead(day)
+    over = ann.get("{path}/nights/1/debrief")
+    expect over.json_at("by_step") == first.json_at("by_step")
+    expect over.int_at("by_fault.0.duplicates_removed") == 500
+    expect bo.get("{path}/nights/1/debrief").body == over.body
+  })
+}
+
+test "only a night that has been played is explained, and only to its players" with scenarios {
+  with_server(() => {
+    (ann, bo, cy) = (sign_up("ann"), sign_up("bo"), sign_up("cy"))
+    path = spoiled_match(ann, bo)
+    missing = cy.get("/matches/none/nights/1/debrief")
+    expect missing.status() == 404
+    for played in [3, 7] {
+      skip_ahead(day * if played == 3 { 3 } else { 4 })
+      for player in [ann, bo] {
+        expect player.get("{path}/nights/{played}/debrief").status() == 200
+        for n in ["0", "{played + 1}", "8", "-1", "{Int.min_value()}", "1.5", "last"] {
+          expect player.get("{path}/nights/{n}/debrief").status() == 404
+        }
+      }
+
+      for n in [0, 3, 4, 8] {
+        refused = cy.get("{path}/nights/{n}/debrief")
+        expect refused.status() == 404 and refused.body == missing.body
+      }
+    }
+  })
+}
+
+// Returns the path of a match against Ann. Each one has the same rows.
+fn same_rows(ann: TestClient, cleaner: TestClient, name: Str, faults: Str, steps: Str) -> Text {
+  for seed in [1, 2] { Random.below.answer_next(seed) }
+  path = arrange(ann, cleaner, name)
+  expect ann.post("{path}/faults", faults).status() == 200
+  expect cleaner.put("{path}/steps", steps).status() == 200
+  path
+}
+
+test "a debrief doesn't tell what the opponent's moves are, or how many" with scenarios {
+  comma = `{"kind":"decimal_comma","column":"price_usd","percent":100}`
+  by_carrier =
+    ["post", "courier", "freight"].map(it => comma.replace("}", ",\"carrier\":\"{it}\"}"))
+  (one_fault, three_faults) = ("\{\"faults\":[{comma}]}", "\{\"faults\":[{by_carrier.join(",")}]}")
+  mend = `{"repair":{"do":"replace","column":"price_usd","find":",","text":"."}}`
+  with_server(() => {
+    (ann, bo, cy, di) = (sign_up("ann"), sign_up("bo"), sign_up("cy"), sign_up("di"))
+    plain = same_rows(ann, bo, "bo", one_fault, step_list([mend]))
+    more_faults = same_rows(ann, cy, "cy", three_faults, step_list([mend]))
+    more_steps = same_rows(ann, di, "di", one_fault, step_list([merge, mend, mend]))
+    skip_ahead(day)
+    debrief = "/nights/1/debrief"
+    expect bo.get(plain + debrief).int_at("by_step.0.rescued") == 500
+    expect bo.get(plain + debrief).body == cy.get(more_faults + debrief).body
+    expect ann.get(plain + debrief).body == ann.get(more_steps + debrief).body
+  })
+}
+
+test "a debrief that's read while the steps change is the same for every reader" with scenarios {
+  with_server(() => {
+    (ann, bo) = (sign_up("ann"), sign_up("bo"))
+    path = spoiled_match(ann, bo)
+    _ = bo.put("{path}/steps", to_kilograms)
+    skip_ahead(day)
+    before = bo.get("{path}/nights/1/debrief").body
+    (bodies, moved) = simulate(
+      only: [],
+      () => tasks.all(
+        () => tasks.map_index(2, _ => bo.get("{path}/nights/1/debrief").body),
+        () => bo.put("{path}/steps", delete_all).status(),
+      ),
+    )
+
+    expect bodies == [before, before] and moved == 200
+  })
+}
+
 test "a player who leaves is withdrawn from a match that hasn't begun" with scenarios {
   with_server(() => {
     (ann, bo) = (sign_up("ann"), sign_up("bo"))
@@ -354,6 +476,7 @@ test "whoever leaves before a match begins, it's gone at once from its routes" w
       ("GET", "", ""),
       ("GET", "/sample", ""),
       ("GET", "/nights", ""),
+      ("GET", "/nights/1/debrief", ""),
       ("POST", "/accept", ""),
       ("POST", "/faults", all_in_grams),
       ("POST", "/preview", to_kilograms),
@@ -381,12 +504,16 @@ test "a match plays out after a player has left" with scenarios {
 
     // Taking the name doesn't take over the match.
     newcomer = sign_up("bo")
-    for part in ["", "/sample", "/nights"] { expect newcomer.get("{path}{part}").status() == 404 }
+    for part in ["", "/sample", "/nights", "/nights/1/debrief"] {
+      expect ann.get("{path}{part}").status() == 200
+      expect newcomer.get("{path}{part}").status() == 404
+    }
   })
 }
 
 // The next tests run in two worlds, and fail if an outsider is sent anything different by any
-// route. This sends the requests that they can't make up by themselves.
+// route. They're slow, since they try each pair of words as a night's :id and :n. This sends the
+// requests that they can't make up by themselves.
 fn try_moves(player: TestClient, path: Str) {
   _ = player.post("{path}/faults", all_in_grams)
   _ = player.post("{path}/preview", to_kilograms)
@@ -394,6 +521,7 @@ fn try_moves(player: TestClient, path: Str) {
 }
 
 test "nobody else can tell which steps the cleaner has in before the night" with scenarios {
+  set_time_limit(10m)
   two_worlds.run(with_server, worlds => {
     (ann, bo, cy) = (sign_up("ann"), sign_up("bo"), sign_up("cy"))
     path = spoiled_match(ann, bo)
@@ -411,6 +539,7 @@ test "nobody else can tell which steps the cleaner has in before the night" with
 // Both lists make the same rows, so not even the sample or the reports may tell them apart.
 test "nobody else can tell which faults made the sample and the report" with scenarios {
   swapped = `{"faults":[{"kind":"swapped_dates","column":"ordered","percent":50}]}`
+  set_time_limit(10m)
   two_worlds.run(with_server, worlds => {
     (ann, bo, cy) = (sign_up("ann"), sign_up("bo"), sign_up("cy"))
     path = arrange(ann, bo, "bo")
@@ -424,6 +553,7 @@ test "nobody else can tell which faults made the sample and the report" with sce
     expect spoiled.status() == 200
     skip_ahead(day)
     for outsider in [bo, cy] { try_moves(outsider, path) }
+    worlds.also_get(["{path}/nights/1/debrief"])
   })
 }
 
@@ -437,6 +567,7 @@ fn matches_from_seed(ann: TestClient, cy: TestClient, seed: Int) -> Reply {
 // The secret is Ann and Bo's hidden seed. It needs an owner who can tell the worlds apart, so it's
 // also the seed of Cy's sample, in another match.
 test "neither player can tell what the hidden rows are before their night" with scenarios {
+  set_time_limit(10m)
   two_worlds.run(with_server, worlds => {
     (ann, bo, cy, di) = (sign_up("ann"), sign_up("bo"), sign_up("cy"), sign_up("di"))
     made = worlds.secretly_either(
@@ -461,6 +592,7 @@ test "neither player can tell what the hidden rows are before their night" with 
 }
 
 test "other people can't tell that a match exists" with scenarios {
+  set_time_limit(10m)
   two_worlds.run(with_server, worlds => {
     (ann, _, cy, _) = (sign_up("ann"), sign_up("bo"), sign_up("cy"), sign_up("di"))
     made = worlds.secretly(owner: ann, outsiders: [cy, anonymous()], () => challenge(ann, "bo"))
@@ -501,7 +633,34 @@ test "each route keeps one group's matches from another" with scenarios {
   set_time_limit(5m)
 
   // Any member may be challenged by name.
-  access_test.run(with_server, set_up_customer, [:shared_input("POST /matches", "opponent")])
+  access_test.run(with_server, set_up_customer, [
+    :shared_input("POST /matches", "opponent"),
+    :untested("/matches/:id/nights/:n/*"),  // The next test has those.
+  ])
+}
+
+// This moves the clock, which would end the other customer's match too, so it's kept apart.
+fn set_up_finished_match(name: Str) -> Customer {
+  (host, rival) = (sign_up(name), sign_up("{name}-rival"))
+  path = arrange(host, rival, "{name}-rival")
+  _ = host.post("{path}/faults", all_in_grams)
+  sign = `{"repair":{"do":"set","column":"note","text":"NAME"}}`.replace("NAME", name)
+  _ = rival.put("{path}/steps", step_list([sign]))
+  skip_ahead(day * 8)
+  _ = host.get("{path}/nights/1/debrief")
+  Customer { people: [host, rival] }
+}
+
+test "a finished match is explained to no other group" with scenarios {
+  set_time_limit(5m)
+  access_test.run(with_server, set_up_finished_match, [
+    :shared_input("POST /matches", "opponent"),
+    :untested("/matches/:id/accept"),
+    :untested("/matches/:id/faults"),
+    :untested("/matches/:id/steps"),
+    :untested("DELETE /matches/:id"),
+    :untested("DELETE /me"),
+  ])
 }
 
 test "no sequence of requests breaks a rule" (seed: request_search.Seed) with scenarios {

@@ -9,11 +9,12 @@ import ./game/faults { Faults }
 import ./game/parcels { Row }
 import ./game/steps { Steps }
 import ./state { State, database }
-import ./views { NightsView, PreviewView, TableView }
+import ./views { DebriefView, NightsView, PreviewView, TableView }
 
 pub fn add_routes(edit router: http.Router<Text>) {
   router.read("GET /matches/:id/sample", sample)
   router.read("GET /matches/:id/nights", nights)
+  router.read("GET /matches/:id/nights/:n/debrief", debrief)
 
   // allow(mass-assignment): every field of a fault is the spoiler's to choose.
   router.write("POST /matches/:id/faults", spoil)
@@ -41,6 +42,16 @@ fn sample(caller: SignedIn<Text>, id: Str) -> TableView {
 
 fn nights(caller: SignedIn<Text>, id: Str) -> NightsView {
   views.nights_view(access.own_match(database.state(), database.members(), caller.id, id))
+}
+
+// The night is played again, on another thread and outside any change, so no move waits for it.
+fn debrief(caller: SignedIn<Text>, request: Request, id: Str, n: Int) -> DebriefView {
+  game = access.own_match(database.state(), database.members(), caller.id, id)
+  request.compute(() => {
+    views.debrief_view(game.debrief_for(caller.id, n) catch refusal {
+      fail access.explained(refusal)
+    })
+  })
 }
 
 data NewFaults is Json { faults: Faults }

@@ -2,7 +2,8 @@
 // Match isn't sent by accident.
 import json { Json }
 import server/members { Members }
-import ./duel { Match, Night, Phase, Winner }
+import ./duel { Debrief, Match, Night, Phase, Winner }
+import ./game/debrief { FaultShare, StepShare }
 import ./game/faults { Fault }
 import ./game/parcels { Column, Row }
 import ./game/score { Tally }
@@ -111,4 +112,12 @@ fn night_view(night: Night) -> NightView {
 fn cell_counts(tally: Tally) -> CellCounts {
   Tally { kept, rescued, left_wrong, damaged } = tally
   CellCounts { kept, rescued, left_wrong, damaged }
+}
+
+pub data DebriefView { by_step: List<StepShare>?, by_fault: List<FaultShare>? }
+pub DebriefView is Json { writes_null = true }
+
+pub fn debrief_view(take debrief: Debrief) -> DebriefView {
+  Debrief { by_step, by_fault } = take debrief
+  DebriefView { by_step, by_fault }
 }
