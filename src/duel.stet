@@ -4,7 +4,7 @@ part proofs/harm, proofs/traces
 
 import time
 import server/store
-import ./game/debrief { FaultShare, Replay, StepShare }
+import ./game/debrief { FaultShare, Mistake, Replay, StepShare }
 import ./game/faults { Faults, Original, Spoiled, dirty_table, draw_originals, spoil }
 import ./game/parcels { Column, Row, keeps_rule }
 import ./game/referee { Objection }
@@ -246,6 +246,13 @@ pub fn Match.debrief_for(self, player: Str, number: Int) -> Debrief {
     by_step: if @may_see_moves(player, :cleaner) { night.by_step() } else { none },
     by_fault: if @may_see_moves(player, :spoiler) { night.by_fault() } else { none },
   }
+}
+
+// This is the only way to see a hidden row.
+pub fn Match.mistakes_for(self, player: Str, number: Int) -> List<Mistake> {
+  played = @steps_on_night(player, number)
+  @check_phase(:finished)
+  @replay(number, played).mistakes()
 }
 
 fn Match.steps_on_night(self, player: Str, number: Int) -> Steps {

@@ -1,5 +1,5 @@
 // These tests run the real server on a simulated network, disk and clock.
-import json
+import json { Json }
 import tasks
 import server/access_test { Customer }
 import server/request_search
@@ -379,22 +379,112 @@ test "only a night that has been played is explained, and only to its players" w
   with_server(() => {
     (ann, bo, cy) = (sign_up("ann"), sign_up("bo"), sign_up("cy"))
     path = spoiled_match(ann, bo)
-    missing = cy.get("/matches/none/nights/1/debrief")
-    expect missing.status() == 404
     for played in [3, 7] {
       skip_ahead(day * if played == 3 { 3 } else { 4 })
       for player in [ann, bo] {
         expect player.get("{path}/nights/{played}/debrief").status() == 200
-        for n in ["0", "{played + 1}", "8", "-1", "{Int.min_value()}", "1.5", "last"] {
-          expect player.get("{path}/nights/{n}/debrief").status() == 404
+        mistakes = player.get("{path}/nights/3/mistakes")
+        expect if played == 3 {
+          refusal(mistakes) == "409 wrong_phase"
+        } else {
+          mistakes.status() == 200
         }
       }
 
-      for n in [0, 3, 4, 8] {
-        refused = cy.get("{path}/nights/{n}/debrief")
-        expect refused.status() == 404 and refused.body == missing.body
+      for part in ["debrief", "mistakes"] {
+        for n in ["0", "{played + 1}", "8", "-1", "{Int.min_value()}", "1.5", "last"] {
+          for player in [ann, bo] {
+            expect player.get("{path}/nights/{n}/{part}").status() == 404
+          }
+        }
+
+        for n in ["0", "3", "4", "8", "last"] {
+          refused = cy.get("{path}/nights/{n}/{part}")
+          expect refused.status() == 404
+          expect refused.body == cy.get("/matches/none/nights/{n}/{part}").body
+        }
       }
     }
+  })
+}
+
+data SentMistake is Json {
+  row: Int,
+  clean: List<Text>,
+  dirty: List<Text>,
+  cleaned: List<Text>?,
+  wrong: List<json.RawJson>,
+}
+
+fn pages_of(player: TestClient, mistakes: Str, limit: Int) -> List<List<SentMistake>> {
+  var pages = List<List<SentMistake>>(), from = ""
+  loop {
+    reply = player.get("{mistakes}?limit={limit}&from={from}")
+    pages.push(json.decode<List<SentMistake>>(reply.json_at("rows")))
+    if reply.json_at("next") == "null" { return pages }
+    from = reply.text_at("next")
+  }
+}
+
+test "the mistakes open when the match is over, and come in pages" with scenarios {
+  set_time_limit(2m)
+  cents = `{"faults":[{"kind":"in_cents","column":"price_usd","percent":100}]}`
+  set_depot = `{"repair":{"do":"set","column":"depot","text":"x"}}`
+  divide = `{"repair":{"do":"divide","column":"price_usd","by":10}}`
+  with_server(() => {
+    (ann, bo) = (sign_up("ann"), sign_up("bo"))
+    path = arrange(ann, bo, "bo")
+    _ = ann.post("{path}/faults", cents)
+    _ = bo.put("{path}/steps", step_list([
+      set_depot,
+      set_depot.replace(`"x"`, `"y"`),
+      divide,
+      divide,
+    ]))
+    skip_ahead(day)
+    _ = bo.put("{path}/steps", step_list([
+      `{"repair":{"do":"trim","column":"note"}}`,
+      divide.replace("10", "100"),
+    ]))
+    skip_ahead(day * 5)
+    mistakes = "{path}/nights/1/mistakes"
+    for player in [ann, bo] { expect refusal(player.get(mistakes)) == "409 wrong_phase" }
+
+    skip_ahead(day)
+    expect ann.get("{path}/nights/7/mistakes").body == `{"rows":[],"next":null}`
+    pages = pages_of(ann, mistakes, 200)
+    expect pages.map(page => page.size) == [200, 200, 100]
+    for at, sent in pages.flat_map(page => page) {
+      expect sent.row == at and sent.dirty[7] == sent.clean[7].replace(".", "")
+      expect sent.cleaned == some(sent.clean[..2] + ["y"] + sent.clean[3..])
+      expect json.encode(sent.wrong) == `[{"outcome":"damaged","column":"depot","step":0}]`
+    }
+
+    first = bo.get(mistakes)
+    expect first.int_at("rows.size") == 50 and first.body == ann.get(mistakes).body
+    for from in ["nonsense", "-1", "500"] {
+      expect bo.get("{mistakes}?from={from}").body == first.body
+    }
+
+    for limit in [0, 201] { expect bo.get("{mistakes}?limit={limit}").status() == 400 }
+  })
+}
+
+test "a deleted row's mistakes have no cleaned row, and every cell wrong" with scenarios {
+  set_time_limit(2m)
+  with_server(() => {
+    (ann, bo) = (sign_up("ann"), sign_up("bo"))
+    mistakes = "{merged_then_deleted(ann, bo)}/nights/2/mistakes"
+    skip_ahead(day * 5)
+    expect bo.get(mistakes).json_at("rows.0.cleaned") == "null"
+
+    // The last page is full, and no empty one follows it.
+    pages = pages_of(bo, mistakes, 200)
+    expect pages.map(page => page.size) == List.filled(5, 200)
+    expect pages.all(page => page.all(sent => sent.cleaned is none and sent.wrong.size == 9))
+    expect json.encode(pages[4][199].wrong[1..3])
+      == `[{"outcome":"damaged","column":"customer","step":1},`
+        + `{"outcome":"left_wrong","column":"depot","fault":0}]`
   })
 }
 
@@ -477,6 +567,7 @@ test "whoever leaves before a match begins, it's gone at once from its routes" w
       ("GET", "/sample", ""),
       ("GET", "/nights", ""),
       ("GET", "/nights/1/debrief", ""),
+      ("GET", "/nights/1/mistakes", ""),
       ("POST", "/accept", ""),
       ("POST", "/faults", all_in_grams),
       ("POST", "/preview", to_kilograms),
@@ -504,7 +595,7 @@ test "a match plays out after a player has left" with scenarios {
 
     // Taking the name doesn't take over the match.
     newcomer = sign_up("bo")
-    for part in ["", "/sample", "/nights", "/nights/1/debrief"] {
+    for part in ["", "/sample", "/nights", "/nights/1/debrief", "/nights/1/mistakes"] {
       expect ann.get("{path}{part}").status() == 200
       expect newcomer.get("{path}{part}").status() == 404
     }
@@ -512,7 +603,7 @@ test "a match plays out after a player has left" with scenarios {
 }
 
 // The next tests run in two worlds, and fail if an outsider is sent anything different by any
-// route. They're slow, since they try each pair of words as a night's :id and :n. This sends the
+// route. They're slow, since they try each word as :id with each number as :n. This sends the
 // requests that they can't make up by themselves.
 fn try_moves(player: TestClient, path: Str) {
   _ = player.post("{path}/faults", all_in_grams)
@@ -522,9 +613,13 @@ fn try_moves(player: TestClient, path: Str) {
 
 test "nobody else can tell which steps the cleaner has in before the night" with scenarios {
   set_time_limit(10m)
+
+  // With weights in grams, each one in the sample would be tried as :n, which is too many requests.
+  commas = all_in_grams.replace("in_grams", "decimal_comma")
   two_worlds.run(with_server, worlds => {
     (ann, bo, cy) = (sign_up("ann"), sign_up("bo"), sign_up("cy"))
-    path = spoiled_match(ann, bo)
+    path = arrange(ann, bo, "bo")
+    expect ann.post("{path}/faults", commas).status() == 200
     _ = worlds.secretly_either(
       owner: bo,
       outsiders: [ann, cy, anonymous()],
@@ -553,7 +648,7 @@ test "nobody else can tell which faults made the sample and the report" with sce
     expect spoiled.status() == 200
     skip_ahead(day)
     for outsider in [bo, cy] { try_moves(outsider, path) }
-    worlds.also_get(["{path}/nights/1/debrief"])
+    worlds.also_get(["{path}/nights/1/debrief", "{path}/nights/1/mistakes"])
   })
 }
 
@@ -648,6 +743,7 @@ fn set_up_finished_match(name: Str) -> Customer {
   _ = rival.put("{path}/steps", step_list([sign]))
   skip_ahead(day * 8)
   _ = host.get("{path}/nights/1/debrief")
+  _ = host.get("{path}/nights/1/mistakes?limit=1")
   Customer { people: [host, rival] }
 }
 

@@ -51,8 +51,8 @@ fn challenge(caller: SignedIn<Text>, request: Request, wanted: Challenge) -> Res
   })
 }
 
-type PageSize = Int where 1 <= it <= 200
-data Paging is http.Query { from: Text = "", limit: PageSize = 50 }
+pub type PageSize = Int where 1 <= it <= 200
+pub data Paging is http.Query { from: Text = "", limit: PageSize = 50 }
 
 data MatchList { matches: List<MatchView>, next: Text? }
 MatchList is Json { writes_null = true }

@@ -8,13 +8,15 @@ import ./access
 import ./game/faults { Faults }
 import ./game/parcels { Row }
 import ./game/steps { Steps }
+import ./matches { Paging }
 import ./state { State, database }
-import ./views { DebriefView, NightsView, PreviewView, TableView }
+import ./views { DebriefView, MistakesView, NightsView, PreviewView, TableView }
 
 pub fn add_routes(edit router: http.Router<Text>) {
   router.read("GET /matches/:id/sample", sample)
   router.read("GET /matches/:id/nights", nights)
   router.read("GET /matches/:id/nights/:n/debrief", debrief)
+  router.read("GET /matches/:id/nights/:n/mistakes", mistakes)
 
   // allow(mass-assignment): every field of a fault is the spoiler's to choose.
   router.write("POST /matches/:id/faults", spoil)
@@ -44,13 +46,27 @@ fn nights(caller: SignedIn<Text>, id: Str) -> NightsView {
   views.nights_view(access.own_match(database.state(), database.members(), caller.id, id))
 }
 
-// The night is played again, on another thread and outside any change, so no move waits for it.
+// These two play the night again, on another thread and outside any change, so no move waits.
 fn debrief(caller: SignedIn<Text>, request: Request, id: Str, n: Int) -> DebriefView {
   game = access.own_match(database.state(), database.members(), caller.id, id)
   request.compute(() => {
     views.debrief_view(game.debrief_for(caller.id, n) catch refusal {
       fail access.explained(refusal)
     })
+  })
+}
+
+fn mistakes(
+  caller: SignedIn<Text>,
+  request: Request,
+  id: Str,
+  n: Int,
+  paging: Paging,
+) -> MistakesView {
+  game = access.own_match(database.state(), database.members(), caller.id, id)
+  request.compute(() => {
+    found = game.mistakes_for(caller.id, n) catch refusal { fail access.explained(refusal) }
+    views.mistakes_view(found, paging.from, paging.limit)
   })
 }
 

@@ -3,7 +3,7 @@
 import json { Json }
 import server/members { Members }
 import ./duel { Debrief, Match, Night, Phase, Winner }
-import ./game/debrief { FaultShare, StepShare }
+import ./game/debrief { FaultShare, Mistake, StepShare, WrongCell }
 import ./game/faults { Fault }
 import ./game/parcels { Column, Row }
 import ./game/score { Tally }
@@ -120,4 +120,38 @@ pub DebriefView is Json { writes_null = true }
 pub fn debrief_view(take debrief: Debrief) -> DebriefView {
   Debrief { by_step, by_fault } = take debrief
   DebriefView { by_step, by_fault }
+}
+
+pub data MistakeView {
+  row: Int,
+  clean: List<Text>,
+  dirty: List<Text>,
+  cleaned: List<Text>?,
+  wrong: List<WrongCell>,
+}
+
+pub MistakeView is Json { writes_null = true }
+
+pub data MistakesView { rows: List<MistakeView>, next: Text? }
+pub MistakesView is Json { writes_null = true }
+
+// A cursor is the position of its page's first row. Any other text gets the first page.
+pub fn mistakes_view(mistakes: [Mistake], from: Str, limit: Size) -> MistakesView {
+  rest = mistakes[(mistakes.find_where(it => cursor(it) == from) else 0)..]
+  MistakesView {
+    rows: rest.first_items(limit).map(mistake_view),
+    next: rest.get(limit).map(cursor),
+  }
+}
+
+fn cursor(mistake: Mistake) -> Text { "{mistake.at}" }
+
+fn mistake_view(mistake: Mistake) -> MistakeView {
+  MistakeView {
+    row: mistake.at,
+    clean: copy mistake.row.clean.cells[..],
+    dirty: copy mistake.row.dirty.cells[..],
+    cleaned: mistake.row.cleaned.map(row => copy row.cells[..]),
+    wrong: mistake.wrong,
+  }
 }

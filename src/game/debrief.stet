@@ -1,4 +1,5 @@
 // Explains a night's score, by playing the night again.
+import json { Json }
 import ./causes { Causes }
 import ./faults { DirtyRow, Fault, Faults, Original, dirty_table }
 import ./parcels { Column, Row }
@@ -104,4 +105,38 @@ pub fn Replay.by_fault(self) -> List<FaultShare> {
       points: left_wrong + duplicates_left,
     }
   })
+}
+
+pub data ByStep { column: Column, step: Size }
+pub data ByFault { column: Column, fault: Size }
+pub type WrongCell = damaged(ByStep) | left_wrong(ByFault)
+pub WrongCell is Json { tag = :member("outcome") }
+
+// `at` is the row's position in the dirty table.
+pub data Mistake { at: Size, row: Followed, wrong: List<WrongCell> }
+
+// Each row with a cell that ended wrong.
+pub fn Replay.mistakes(self) -> List<Mistake> {
+  (by_steps, by_faults) = (@step_causes(), @fault_causes())
+  var mistakes = List<Mistake>()
+  for at, row in @followed {
+    wrong = Column.all.filter_map(column => wrong_cell(row, column, by_steps[at], by_faults[at]))
+    if not wrong.is_empty() { mistakes.push(Mistake { at, row, wrong }) }
+  }
+
+  mistakes
+}
+
+fn wrong_cell(row: Followed, column: Column, by_steps: Causes, by_faults: Causes) -> WrongCell? {
+  match row.outcome(column) {
+    :kept | :rescued => none
+    :damaged => {
+      step = by_steps.cells[Int(column)] else panic("only a step can turn a cell wrong")
+      :damaged(ByStep { column, step })
+    }
+    :left_wrong => {
+      fault = by_faults.cells[Int(column)] else panic("only a fault can make a cell start wrong")
+      :left_wrong(ByFault { column, fault })
+    }
+  }
 }

@@ -68,3 +68,21 @@ test "a later fault takes over the cells that it changes" {
   expect fault_counts(replay)
     == [[0, 500 - shifted, 0, 0, 500 - shifted], [0, 2 * shifted, 0, 0, 2 * shifted]]
 }
+
+test "the mistakes are the rows with a wrong cell, and name the move behind each" {
+  cents: Faults = [everywhere(:in_cents, :price_usd)]
+  expect night(cents, [divide_price, divide_price]).mistakes().is_empty()
+
+  mistakes = night(cents, [trim_note, set_depot, divide_price]).mistakes()
+  expect mistakes.map(it => it.at) == List.filled_by(500, at => at)
+  expect mistakes.all(
+    it => it.wrong == [
+      :damaged(ByStep { column: :depot, step: 1 }),
+      :left_wrong(ByFault { column: :price_usd, fault: 0 }),
+    ]
+  )
+
+  // Only the copies are wrong here.
+  copies = night([everywhere(:near_duplicate, :depot)], []).mistakes()
+  expect copies.map(it => it.at) == List.filled_by(500, at => 500 + at)
+}
