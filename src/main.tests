@@ -488,6 +488,41 @@ test "a deleted row's mistakes have no cleaned row, and every cell wrong" with s
   })
 }
 
+// A store that was written before nights kept their steps, by a scene that ended on 3 March. Ann
+// put every weight in grams. Bo deleted every row on night 1, and went back to kilograms on
+// night 2.
+const old_store: [(Str, [u8])] = embed "old_store/"
+
+test "nights from before steps were kept have no debrief, and later ones do" with scenarios {
+  scenarios.run(main, autostart: false, () => {
+    for (name, contents) in old_store { scenarios.write_file("data/{name}", contents) }
+    move_clock(day * 2 + 1h)
+    start([])
+    (ann, bo) = (log_in("ann"), log_in("bo"))
+    path = "/matches/{ann.get("/matches").text_at("matches.0.id")}"
+    for (days, phase) in [(1, "cleaning"), (4, "finished")] {
+      skip_ahead(day * days)
+      kill()
+      start([])
+      expect ann.get(path).text_at("phase") == phase
+      expect reports(ann, path)[..3]
+        == [[0, 500, 4_000, -12_000], [500, 0, 0, 500], [500, 0, 0, 500]]
+      for part in ["1/debrief", "2/debrief", "1/mistakes", "2/mistakes"] {
+        for player in [ann, bo] {
+          expect refusal(player.get("{path}/nights/{part}")) == "409 no_debrief"
+        }
+      }
+
+      third = bo.get("{path}/nights/3/debrief")
+      expect third.json_at("by_step.0.step") == bo.get(path).json_at("steps.0")
+      expect third.int_at("by_step.size") == 1 and third.int_at("by_step.0.rescued") == 500
+    }
+
+    expect ann.get("{path}/nights/3/mistakes").int_at("rows.size") == 0
+    expect sign_up("cy").get("{path}/nights/1/debrief").status() == 404
+  })
+}
+
 // Returns the path of a match against Ann. Each one has the same rows.
 fn same_rows(ann: TestClient, cleaner: TestClient, name: Str, faults: Str, steps: Str) -> Text {
   for seed in [1, 2] { Random.below.answer_next(seed) }

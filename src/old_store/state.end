@@ -1,0 +1,2 @@
+
+3130225763 8613 15 2 4822
