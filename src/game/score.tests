@@ -1,5 +1,6 @@
 import ./examples { changed, parcel }
-import ./faults { Faults, dirty_table, draw_originals, fits }
+import ./faults { Faults, dirty_table, draw_originals }
+import ./model { Moves, model_clean, steps_of, with_copies }
 import ./steps { InColumn, MergeKey, Repair, Step, Steps, WithText }
 
 fn other_parcel() -> Row {
@@ -112,35 +113,6 @@ test "points can go below zero" {
   expect night.cleaner_points() == -8 and night.spoiler_points() == 7
 }
 
-// A plain model, in which each surviving row lists the dirty rows that went into it, starting with
-// itself. It only leaves the edits of single rows to the real code.
-data Survivor { row: Row, sources: List<Size> }
-
-fn model_clean(dirty: [DirtyRow], repairs: [Step]) -> List<Survivor> {
-  var survivors = List.filled_by(dirty.size, at => Survivor { row: dirty[at].row, sources: [at] })
-  for step in repairs {
-    probe = Step { ..step, repair: :delete_row }
-    var next = List<Survivor>()
-    for one in survivors {
-      if not steps.run([probe], [one.row]).rows.is_empty() {
-        next.push(one)
-      } else if step.repair is :merge_duplicates(key) {
-        twin = next.find_where(
-          earlier => steps.run([probe], [earlier.row]).rows.is_empty()
-            and key.on.all(column => earlier.row.get(column) == one.row.get(column))
-        )
-        if twin is some(at) { next[at].sources.extend(one.sources) } else { next.push(one) }
-      } else if step.repair is not :delete_row {
-        next.push(Survivor { ..one, row: steps.run([step], [one.row]).rows[0] })
-      }
-    }
-
-    survivors = next
-  }
-
-  survivors
-}
-
 fn model_outcome(clean: [Row], dirty: [DirtyRow], repairs: [Step]) -> [Int; 5] {
   survivors = model_clean(dirty, repairs)
   var counts = [0; 5]
@@ -168,10 +140,6 @@ fn model_outcome(clean: [Row], dirty: [DirtyRow], repairs: [Step]) -> [Int; 5] {
   counts
 }
 
-// Generated steps seldom merge or delete just some of the rows, so these are mixed in.
-type Move = any_step(Step) | merge_on(Column) | delete_like(row: u8, column: Column)
-type Moves = List<Move> where it.size <= 6
-
 test "the score agrees with a plain model" (
   seed: Int,
   wanted: Faults,
@@ -180,18 +148,9 @@ test "the score agrees with a plain model" (
 ) {
   originals = draw_originals(seed, 0, 8)
   clean = originals.map(original => original.clean)
-  played: Faults = wanted.filter(fault => fits(fault.kind, fault.column)).first_items(6)
-    + List.filled(2, faults.Fault { kind: :near_duplicate, column: copied, percent: 50 })
+  played = with_copies(wanted, copied)
   dirty = dirty_table(originals, played)
-  repairs = moves.map(move => match move {
-    :any_step(step) => step
-    :merge_on(column) => always(:merge_duplicates(MergeKey { on: [column] }))
-    :delete_like(row, column) => Step {
-      when: [:equals(WithText { column, text: dirty[row % dirty.size].row.get(column) })],
-      repair: :delete_row,
-    }
-  })
-
+  repairs = steps_of(moves, dirty)
   real = outcome(clean, dirty.map(it => (it.origin, it.row)), repairs)
   expect real == model_outcome(clean, dirty, repairs)
 }
