@@ -3,6 +3,7 @@ import json
 import sha256
 import ./game/faults { Fault, Kind, fits }
 import ./game/steps { Condition, Conditions, Division, Step, WithText }
+import ./views
 
 fn hour(hours: Int) -> Moment { Moment.epoch() + 1h * hours }
 
@@ -149,8 +150,8 @@ fn fingerprint(rows: [Row]) -> Text {
 
 const stored_seeds = Seeds { sample: 8_120_533_907_114_262_851, hidden: 3_377_190_054_826_613_409 }
 
-test "a stored match keeps its sample, its traces and its hidden rows" {
-  game = Match {
+fn stored_match() -> Match {
+  Match {
     ..Match("ann", "bo", none, stored_seeds),
     is_accepted: true,
     next_night: hour(24),
@@ -165,7 +166,10 @@ test "a stored match keeps its sample, its traces and its hidden rows" {
       Fault { kind: :near_duplicate, column: :customer, percent: 10 },
     ],
   }
+}
 
+test "a stored match keeps its sample, its traces and its hidden rows" {
+  game = stored_match()
   expect referee.objection(game.sample_originals(), game.faults) is none
   sample = game.sample_for("bo")
   expect sample[0].cells.join("|")
@@ -199,4 +203,33 @@ test fingerprint_of {
   :typo              => "27a9d7beab894a7e"
   :shouting          => "743480254b9f7282"
   :stray_space       => "f16a8f2a9a531e40"
+}
+
+// These use each condition and each repair.
+const stored_steps: [Str] = [
+  `{"when":[{"test":"equals","column":"delivered","text":""}],"repair":{"do":"shift_left","column":"delivered"}}`,
+  `{"unless":[{"test":"is_date","column":"ordered"}],"repair":{"do":"swap_day_month","column":"ordered"}}`,
+  `{"when":[{"test":"days_apart","from":"delivered","to":"ordered","min":1,"max":90}],"repair":{"do":"swap_columns","column":"ordered","other":"delivered"}}`,
+  `{"when":[{"test":"above","column":"weight_kg","number":25}],"repair":{"do":"divide","column":"weight_kg","by":2.20462}}`,
+  `{"when":[{"test":"contains","column":"note","text":"door"}],"repair":{"do":"lower_case","column":"id"}}`,
+  `{"repair":{"do":"title_case","column":"customer"}}`,
+  `{"repair":{"do":"replace","column":"carrier","find":"pots","text":" post"}}`,
+  `{"repair":{"do":"trim","column":"carrier"}}`,
+  `{"when":[{"test":"below","column":"price_usd","number":9}],"repair":{"do":"delete_row"}}`,
+  `{"when":[{"test":"is_number","column":"price_usd"}],"repair":{"do":"merge_duplicates","on":["depot","ordered","carrier"]}}`,
+  `{"when":[{"test":"equals","column":"carrier","text":"courire"}],"repair":{"do":"set","column":"carrier","text":"courier"}}`,
+]
+
+// A night is explained by playing it again, so this pins the steps and the scoring as well. If it
+// fails, stored nights would no longer add up to their reports, so the comment above applies.
+test "a stored night keeps its explanation" {
+  var game = Match { ..stored_match(), steps: stored_steps.map(step => json.decode<Step>(step)) }
+  game.play_due_nights(hour(24 * 7))
+  debrief = views.debrief_view(game.debrief_for("ann", 7))
+  expect (debrief.by_step else []).map(it => it.points)
+    == [245, 31, -6, 7, -96, -221, 0, 31, -804, -3, 21]
+
+  mistakes = views.mistakes_view(game.mistakes_for("ann", 7), "", 1_000)
+  expect codec.hex(sha256.sha256(json.encode(debrief) + json.encode(mistakes)))[..16]
+    == "80a508cc57656494"
 }
