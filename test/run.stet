@@ -1,16 +1,22 @@
 // Runs the built server, with real sockets and files, on the largest faults and steps that it
-// takes. Nights need a clock that can be moved, so src/main.tests has those.
+// takes. Its clock can't be moved, so this plays the nights itself while the server is stopped.
+import clock
 import exec
 import json { Json }
 import settings
 import unix
 import web
+import server/rules
+import server/saved_state
+import /src/state { database }
 
 data Login is Json { name: Text, password: Text }
 data Joined is Json { token: Text }
 data Started is Json { id: Text }
 data Table is Json { rows: List<List<Text>> }
 data Submitted is Json { steps: List<json.RawJson> }
+data Debrief is Json { by_step: List<json.RawJson>, by_fault: List<json.RawJson> }
+data Mistakes is Json { rows: List<json.RawJson>, next: Text? }
 
 // Starts the server, and waits until it says that it's ready.
 fn start() -> exec.Child {
@@ -64,6 +70,49 @@ fn longest_steps() -> Text {
   "\{\"steps\":[{repeated(step, 20)}]}"
 }
 
+type NextWeek { today: Moment }
+
+NextWeek is Clock {
+  fn now(self) -> Moment { @today + 24h * 9 }
+  forward monotonic, monotonic_micros
+}
+
+fn play_the_week(id: Str) {
+  with Clock = NextWeek { today: Clock.now() } {
+    with saved_state.Store = database.open() {
+      _ = database.change(
+        rules.no_caller(),
+        (state, tx) => state.matches.update(id, game => game.play_due_nights(tx.now)),
+      )
+      database.close()
+    }
+  }
+}
+
+fn within_a_second<T: Json + Owned>(player: web.Client, path: Url) -> T {
+  began = Clock.monotonic()
+  reply = player.get_json<T>(path)
+  if clock.since(began) > 1s { panic("the night took over a second to explain") }
+  reply
+}
+
+fn read_last_night(player: web.Client, id: Str) {
+  debrief = within_a_second<Debrief>(player, "/matches/{id}/nights/7/debrief")
+  if (debrief.by_step.size, debrief.by_fault.size) != (20, 8) { panic("a move isn't explained") }
+
+  var rows = 0, from: Text? = ""
+  while from is some(cursor) {
+    page =
+      within_a_second<Mistakes>(player, "/matches/{id}/nights/7/mistakes?limit=200&from={cursor}")
+    rows += page.rows.size
+    from = page.next
+  }
+
+  if rows < 900 {
+    panic("every row has a damaged name, and some aren't listed")
+  }
+}
+
 fn main() {
   url = settings.url("URL") else panic("URL isn't set")
   var server = start()
@@ -85,6 +134,11 @@ fn main() {
   server = start()
   if bob.get_json<Table>("/matches/{id}/sample") != sample { panic("the sample has changed") }
   if bob.get_json<Submitted>("/matches/{id}").steps.size != 20 { panic("the steps are lost") }
+
+  _ = exec.stop(server, :kill, 0s)
+  play_the_week(id)
+  server = start()
+  read_last_night(ann, id)
 
   // On Windows, :term is a kill.
   stopped = exec.stop(server, :term, 10s)
