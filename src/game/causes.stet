@@ -11,6 +11,13 @@ pub data Causes { cells: List<Size?>, duplicate: Size? }
 
 // `versions` has a value before any move, and then after each. This is the last move to change it.
 fn last_change<T: Equal>(versions: [T]) -> Size? {
+  claim match result {
+    some(move) => move + 1 < versions.size
+      and versions[move] != versions[move + 1]
+      and every later in move + 1..versions.size { versions[later] == versions[versions.size - 1] }
+    none => every version in versions { version == versions[versions.size - 1] }
+  }
+
   for move in reverse 1..versions.size {
     if versions[move] != versions[move - 1] { return move - 1 }
   }

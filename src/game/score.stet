@@ -1,4 +1,6 @@
 // Compares a cleaned table with its clean original, cell by cell.
+part proofs/copies
+
 import ./faults { DirtyRow }
 import ./parcels { Column, Row }
 import ./steps { Cleaned }
@@ -21,6 +23,20 @@ spec fn is_left(went_to: [Size?], at: Int) -> Bool {
 // Whether the parcel still has a row of its own. One that was merged into another parcel hasn't.
 spec fn survives(origin: Int, dirty: [DirtyRow], went_to: [Size?]) -> Bool {
   any at in 0..dirty.size { dirty[at].origin == origin and is_left(went_to, at) }
+}
+
+// Whether no earlier row of the same parcel is left.
+spec fn is_first(at: Int, dirty: [DirtyRow], went_to: [Size?]) -> Bool {
+  every earlier in 0..at {
+    if dirty.get(earlier)?.origin == dirty.get(at)?.origin { not is_left(went_to, earlier) }
+  }
+}
+
+// A row's parcel survives, and the row is either gone or the first that's left.
+spec fn is_accounted_for(at: Int, dirty: [DirtyRow], went_to: [Size?]) -> Bool {
+  dirty.get(at) is some(row)
+    and survives(row.origin, dirty, went_to)
+    and (not is_left(went_to, at) or is_first(at, dirty, went_to))
 }
 
 // For each dirty row, its position in the cleaned table, or none if it was deleted or merged away.
@@ -51,7 +67,10 @@ fn homes_of(parcels: Size, dirty: [DirtyRow], went_to: [Size?]) -> List<Size?> {
       not survives(origin, dirty, went_to)
     } else {
       any at in 0..dirty.size {
-        dirty[at].origin == origin and is_left(went_to, at) and went_to[at] == result[origin]
+        dirty[at].origin == origin
+          and is_left(went_to, at)
+          and is_first(at, dirty, went_to)
+          and went_to[at] == result[origin]
       }
     }
   }
@@ -68,6 +87,12 @@ fn homes_of(parcels: Size, dirty: [DirtyRow], went_to: [Size?]) -> List<Size?> {
 // For each dirty row, whether it's a copy that counts as removed. If a parcel's own row is gone,
 // the first copy that's left takes its place, and so is no longer an extra row.
 pub fn copies_removed(parcels: Size, dirty: [DirtyRow], went_to: [Size?]) -> List<Bool> {
+  require went_to.size == dirty.size
+  claim result.size == dirty.size
+  claim every at in 0..dirty.size {
+    result[at] == (at >= parcels and is_accounted_for(at, dirty, went_to))
+  }
+
   places = places_kept(went_to)
   homes = homes_of(parcels, dirty, went_to)
   List.filled_by(dirty.size, at => {
@@ -131,6 +156,9 @@ spec fn ended_right(row: Followed, column: Column) -> Bool {
 pub type Outcome = kept | rescued | left_wrong | damaged
 
 pub fn Followed.outcome(self, column: Column) -> Outcome {
+  claim (result is (:kept | :damaged)) == started_right(self, column)
+  claim (result is (:kept | :rescued)) == ended_right(self, column)
+
   truth = @clean.get(column)
   was_right = @dirty.get(column) == truth
   is_right = @cleaned is some(last) and last.get(column) == truth

@@ -154,12 +154,32 @@ pub fn run(steps: [Step], take rows: List<Row>) -> Cleaned {
     if every step in steps { not step.picks(row) } { result.row_for(at) == some(row) }
   }
 
+  claim stage(steps, old rows) == some(result)
+
   var cleaned = untouched(rows)
-  for step in steps { cleaned = cleaned.after(step) }
+  for done, step in steps {
+    invariant stage(steps[..done], old rows) == some(cleaned)
+
+    cleaned = cleaned.after(step)
+  }
+
   cleaned
 }
 
+// The table after `steps`, taken one at a time. It's none only if one of those calls doesn't
+// return.
+pub spec fn stage(steps: [Step], rows: List<Row>) -> Cleaned? {
+  last = steps.last() else return known_untouched(rows)
+  known_after(try stage(steps[..steps.size - 1], rows), last)
+}
+
+fn known_untouched(rows: List<Row>) -> Cleaned? { untouched(rows) }
+fn known_after(cleaned: Cleaned, step: Step) -> Cleaned? { cleaned.after(step) }
+
 pub fn untouched(take rows: List<Row>) -> Cleaned {
+  claim result.rows == old rows and result.went_to.size == (old rows).size
+  claim every at, went in result.went_to { went == some(at) }
+
   var went_to = List<Size?>()
   for at in 0..rows.size { went_to.push(at) }
   Cleaned { rows, went_to }
