@@ -78,6 +78,8 @@ pub data Spoiled { row: Row, copies: List<Row> }
 
 // Faults act in the order listed, but near-duplicates are copied from the finished row.
 pub fn spoil(original: Original, faults: Faults, left_out: Int? = none) -> Spoiled {
+  claim if faults.is_empty() { result.row == original.clean and result.copies.is_empty() }
+
   var row = original.clean, copy_typos = List<Column>()
   for place, fault in faults {
     if left_out == some(place) or not fault.strikes(original.clean, original.rolls[place]) {
@@ -155,11 +157,32 @@ pub fn dirty_table(originals: [Original], faults: Faults) -> List<DirtyRow> {
     result.size >= originals.size + spoil(originals[at], faults).copies.size
   }
 
+  claim every at in 0..originals.size {
+    result.count(dirty => dirty.origin == at) == 1 + spoil(originals[at], faults).copies.size
+  }
+
   var rows = List<DirtyRow>(), copies = List<DirtyRow>()
   for origin, original in originals {
+    invariant every at in 0..originals.size {
+      rows.count(dirty => dirty.origin == at) == if at < origin { 1 } else { 0 }
+    }
+
+    invariant every at in 0..originals.size {
+      copies.count(dirty => dirty.origin == at)
+        == if at < origin { spoil(originals[at], faults).copies.size } else { 0 }
+    }
+
     spoiled = spoil(original, faults)
     rows.push(DirtyRow { origin, row: spoiled.row })
-    for row in spoiled.copies { copies.push(DirtyRow { origin, row }) }
+    spec before = copies
+    for done, row in spoiled.copies {
+      invariant every at in 0..originals.size {
+        copies.count(dirty => dirty.origin == at)
+          == before.count(dirty => dirty.origin == at) + if at == origin { done } else { 0 }
+      }
+
+      copies.push(DirtyRow { origin, row })
+    }
   }
 
   rows + copies
