@@ -111,9 +111,38 @@ pub fn of_steps(clean: [Row], dirty: [DirtyRow], played: [Step]) -> List<Causes>
     is_last_removal(result[at].duplicate, clean, dirty, played, at)
   }
 
+  // So each cell that ends rescued or damaged has a step, and so has each copy that ends removed.
+  claim if steps.stage(played, dirty.map(it => it.row)) is some(last) {
+    every at in 0..dirty.size {
+      every column: Column {
+        if score.follow(clean, dirty, last)[at].outcome(column) is (:rescued | :damaged) {
+          result[at].cells[Int(column)] is not none
+        }
+      }
+    }
+  }
+
+  claim if steps.stage(played, dirty.map(it => it.row)) is some(last)
+      and score.starts_with_parcels(clean.size, dirty) {
+    every at in 0..dirty.size {
+      if score.copies_removed(clean.size, dirty, last.went_to)[at] {
+        result[at].duplicate is not none
+      }
+    }
+  }
+
   var cleaned = steps.untouched(dirty.map(it => it.row))
   var history: List<Verdicts> = [judge(clean, dirty, cleaned)]
+  prove every at in 0..dirty.size {
+    every column: Column { history[0].cells[at][Int(column)] is (:kept | :left_wrong) }
+  }
+
+  proof score.no_copy_starts_removed(clean.size, dirty, cleaned.went_to)
+  spec first = history[0]
   for done, step in played {
+    invariant history.size > 0
+      and history[0] == first
+      and history[history.size - 1] == judge(clean, dirty, cleaned)
     invariant steps.stage(played[..done], dirty.map(it => it.row)) == some(cleaned)
     invariant history.size == done + 1
     invariant every count in 0..=done {

@@ -173,6 +173,15 @@ pub fn Followed.outcome(self, column: Column) -> Outcome {
 // `kept` counts the cells that were right, and still are.
 pub data Tally { kept: Size = 0, rescued: Size = 0, left_wrong: Size = 0, damaged: Size = 0 }
 
+pub fn Tally.add(edit self, outcome: Outcome) {
+  match outcome {
+    :kept => @kept += 1
+    :rescued => @rescued += 1
+    :left_wrong => @left_wrong += 1
+    :damaged => @damaged += 1
+  }
+}
+
 fn tally(rows: [Followed], column: Column) -> Tally {
   claim result.kept + result.rescued + result.left_wrong + result.damaged == rows.size
   claim result.rescued
@@ -182,16 +191,12 @@ fn tally(rows: [Followed], column: Column) -> Tally {
   claim result.damaged
     == rows.count(row => started_right(row, column) and not ended_right(row, column))
 
-  var counts = Tally {}
-  for row in rows {
-    match row.outcome(column) {
-      :kept => counts.kept += 1
-      :rescued => counts.rescued += 1
-      :left_wrong => counts.left_wrong += 1
-      :damaged => counts.damaged += 1
-    }
-  }
+  claim result.rescued == rows.count(row => row.outcome(column) is :rescued)
+  claim result.left_wrong == rows.count(row => row.outcome(column) is :left_wrong)
+  claim result.damaged == rows.count(row => row.outcome(column) is :damaged)
 
+  var counts = Tally {}
+  for row in rows { counts.add(row.outcome(column)) }
   counts
 }
 
