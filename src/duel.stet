@@ -1,6 +1,6 @@
 // One match between two players, and the moves that they may make in it. Its secrets are private
 // fields, so other modules only get them by saying who is asking.
-part proofs/harm, proofs/traces
+part proofs/explanations, proofs/harm, proofs/traces
 
 import time
 import server/store
@@ -70,6 +70,9 @@ pub type Match {
     @faults == old @faults or referee.is_fair(@sample_originals(), @faults)
   }
   claim every method { @has_true_reports_since(old self) }
+  claim every method {
+    if (old self).can_be_replayed() { @can_be_replayed() }
+  }
 
 pub Match is store.Row
 pub Match is Equal
@@ -81,6 +84,7 @@ pub fn Match.new(challenger: Str, opponent: Str, previous: Match?, seeds: Seeds)
     or (result.spoiler, result.cleaner) == (opponent, challenger)
   claim if previous is some(last) and challenger != opponent { result.spoiler != last.spoiler }
   claim result.seeds == seeds
+  claim result.can_be_replayed()
 
   if previous is some(last) and last.spoiler == challenger {
     Match { challenger, spoiler: opponent, cleaner: challenger, seeds }
@@ -152,6 +156,8 @@ fn Match.night_report(self, night: Size) -> Report {
     steps.run(@steps, spoiled.map(it => it.row)),
   )
 
+  claim some(result) == replayed_report(@seeds.hidden, night, @faults, @steps)
+
   originals = draw_originals(@seeds.hidden, night, hidden_size)
   dirty = dirty_table(originals, @faults)
   cleaned = steps.run(@steps, dirty.map(it => it.row))
@@ -181,6 +187,19 @@ spec fn Match.has_true_reports_since(self, earlier: Match) -> Bool {
     @nights[night].report == earlier.night_report(night)
       and @nights[night].steps == some(earlier.steps)
   }
+}
+
+// Playing any night again, with the steps that it kept, gives the report that's stored.
+pub spec fn Match.can_be_replayed(self) -> Bool {
+  every at, night in @nights {
+    if night.steps is some(played) {
+      replayed_report(@seeds.hidden, at, @faults, played) == some(night.report)
+    }
+  }
+}
+
+fn replayed_report(seed: Int, night: Int, faults: Faults, played: Steps) -> Report? {
+  debrief.report_of(draw_originals(seed, night, 500), faults, played)
 }
 
 pub fn Match.submit_steps(edit self, player: Str, wanted: Steps, now: Moment) {
@@ -241,6 +260,23 @@ pub data Debrief { by_step: List<StepShare>?, by_fault: List<FaultShare>? }
 
 // Nights are numbered from 1.
 pub fn Match.debrief_for(self, player: Str, number: Int) -> Debrief {
+  claim succeeds == @explains(player, number)
+  claim if succeeds {
+    (result.by_step is not none) == (@steps_for(player) is not none)
+      and (result.by_fault is not none) == (@faults_for(player) is not none)
+  }
+
+  claim if succeeds and result.by_step is some(shares) {
+    @nights[number - 1].steps is some(played)
+      and shares.map(it => it.step) == played
+      and if @can_be_replayed() { debrief.steps_add_up(shares, @nights[number - 1].report) }
+  }
+
+  claim if succeeds and result.by_fault is some(shares) {
+    shares.map(it => it.fault) == @faults
+      and if @can_be_replayed() { debrief.faults_add_up(shares, @nights[number - 1].report) }
+  }
+
   night = @replay(number, @steps_on_night(player, number))
   Debrief {
     by_step: if @may_see_moves(player, :cleaner) { night.by_step() } else { none },
@@ -250,9 +286,20 @@ pub fn Match.debrief_for(self, player: Str, number: Int) -> Debrief {
 
 // This is the only way to see a hidden row.
 pub fn Match.mistakes_for(self, player: Str, number: Int) -> List<Mistake> {
+  claim succeeds == (@explains(player, number) and @nights.size == 7)
+  claim if succeeds and @can_be_replayed() {
+    debrief.mistakes_add_up(result, @nights[number - 1].report)
+  }
+
   played = @steps_on_night(player, number)
   @check_phase(:finished)
   @replay(number, played).mistakes()
+}
+
+spec fn Match.explains(self, player: Str, number: Int) -> Bool {
+  (player == @spoiler or player == @cleaner)
+    and 1 <= number <= @nights.size
+    and @nights[number - 1].steps is not none
 }
 
 fn Match.steps_on_night(self, player: Str, number: Int) -> Steps {
@@ -306,7 +353,9 @@ pub spec fn Match.differs_only_in_hidden_seed(self, other: Match) -> Bool {
 }
 
 pub spec fn Match.differs_only_in_steps(self, other: Match) -> Bool {
-  identical(self, Match { ..other, steps: @steps })
+  identical(self, Match { ..other, steps: @steps, nights: @nights })
+    and @nights.map(it => (it.at, it.report, it.steps is none))
+      == other.nights.map(it => (it.at, it.report, it.steps is none))
 }
 
 // That the faults are in is no secret.

@@ -8,13 +8,27 @@ import ./game/faults { Faults }
 import ./game/parcels { Row }
 import ./game/steps { Steps }
 import ./state { State }
-import ./views { MatchView, NightsView }
+import ./views { DebriefView, MatchView, MistakesView, NightsView }
 
 // What the routes ask of a match. Add a case for each new one. A preview is made from the sample
 // and the request alone, and withdrawing reads only the phase, which `show` has.
-pub type Ask = show | sample | nights | accept | spoil(Faults) | submit(Steps)
+pub type Ask =
+  | show
+  | sample
+  | nights
+  | accept
+  | spoil(Faults)
+  | submit(Steps)
+  | debrief(night: Int)
+  | mistakes(night: Int, from: Text, limit: Size)
 
-type Answer = view(MatchView) | rows(List<Row>) | nights(NightsView) | refused(Refusal)
+type Answer =
+  | view(MatchView)
+  | rows(List<Row>)
+  | nights(NightsView)
+  | debrief(DebriefView)
+  | mistakes(MistakesView)
+  | refused(Refusal)
 
 // Returns what the viewer is told, and the match as it is afterward.
 fn outcome(
@@ -41,12 +55,25 @@ fn answer(
     :show => {}
     :sample => return :rows(game.sample_for(viewer))
     :nights => return :nights(views.nights_view(game))
+    :debrief(night) => return :debrief(views.debrief_view(game.debrief_for(viewer, night)))
+    :mistakes(night, from, limit) =>
+      return :mistakes(views.mistakes_view(game.mistakes_for(viewer, night), from, limit))
     :accept => game.accept(viewer)
     :spoil(wanted) => game.spoil(viewer, wanted, now)
     :submit(wanted) => game.submit_steps(viewer, wanted, now)
   }
 
   :view(views.match_view(id, game, viewer, people))
+}
+
+// A debrief counts what happened to a night's hidden rows, as its report does, and the mistakes
+// show them once the match is over. So the three proofs below leave those out.
+spec fn is_meant_to_tell(game: Match, viewer: Str, ask: Ask) -> Bool {
+  game.role_of(viewer) is not none and match ask {
+    :debrief(night) => 1 <= night <= game.nights.size
+    :mistakes(_, _, _) => game.nights.size == 7
+    else => false
+  }
 }
 
 // Each of the next three takes two matches that differ only in a secret. The viewer gets the same
@@ -61,7 +88,7 @@ pub proof fn hidden_rows_change_no_answer(
   people: Members,
   now: Moment,
 ) {
-  require one.differs_only_in_hidden_seed(other)
+  require one.differs_only_in_hidden_seed(other) and not is_meant_to_tell(one, viewer, ask)
   require not one.is_due(now)
   claim if outcome(one, viewer, ask, id, people, now) returns first {
     if outcome(other, viewer, ask, id, people, now) returns second {
@@ -79,13 +106,15 @@ pub proof fn steps_change_no_answer(
   people: Members,
   now: Moment,
 ) {
-  require one.differs_only_in_steps(other)
+  require one.differs_only_in_steps(other) and not is_meant_to_tell(one, viewer, ask)
   require viewer != one.cleaner and one.nights.size < 7
   claim if outcome(one, viewer, ask, id, people, now) returns first {
     if outcome(other, viewer, ask, id, people, now) returns second {
       identical(first.0, second.0) and first.1.differs_only_in_steps(second.1)
     }
   }
+
+  duel.same_reports_same_points(one.nights, other.nights)
 }
 
 // The sample's rows and each night's report are meant to show what the faults did.
@@ -98,7 +127,7 @@ pub proof fn faults_change_no_answer(
   people: Members,
   now: Moment,
 ) {
-  require one.differs_only_in_faults(other)
+  require one.differs_only_in_faults(other) and not is_meant_to_tell(one, viewer, ask)
   require viewer != one.spoiler and one.nights.size < 7 and ask is not :sample
   require not one.is_due(now)
   claim if outcome(one, viewer, ask, id, people, now) returns first {

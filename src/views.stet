@@ -118,6 +118,8 @@ pub data DebriefView { by_step: List<StepShare>?, by_fault: List<FaultShare>? }
 pub DebriefView is Json { writes_null = true }
 
 pub fn debrief_view(take debrief: Debrief) -> DebriefView {
+  claim result.by_step == (old debrief).by_step and result.by_fault == (old debrief).by_fault
+
   Debrief { by_step, by_fault } = take debrief
   DebriefView { by_step, by_fault }
 }
@@ -137,6 +139,15 @@ pub MistakesView is Json { writes_null = true }
 
 // A cursor is the position of its page's first row. Any other text gets the first page.
 pub fn mistakes_view(mistakes: [Mistake], from: Str, limit: Size) -> MistakesView {
+  // A page has as many rows as fit, in order, and `next` names the one after them.
+  spec start = mistakes.find_where(it => cursor(it) == from) else 0
+  claim result.rows.size == min(limit, mistakes.size - start)
+  claim every at, sent in result.rows {
+    sent.row == mistakes[start + at].at and sent.wrong == mistakes[start + at].wrong
+  }
+
+  claim result.next == mistakes.get(start + limit).map(cursor)
+
   rest = mistakes[(mistakes.find_where(it => cursor(it) == from) else 0)..]
   MistakesView {
     rows: rest.first_items(limit).map(mistake_view),

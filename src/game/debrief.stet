@@ -25,6 +25,8 @@ pub fn Replay.new(
   take faults: Faults,
   take played: Steps,
 ) -> Replay {
+  claim result.report() == report_of(old originals, old faults, old played)
+
   dirty = dirty_table(originals, faults)
   cleaned = steps.run(played, dirty.map(it => it.row))
   followed = score.follow(originals.map(it => it.clean), dirty, cleaned)
