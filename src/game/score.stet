@@ -303,12 +303,12 @@ pub proof fn harm_always_costs(
   prove every column: Column {
     worth(careless, column) <= worth(careful, column) - if column == harmed { 3 } else { 0 }
   } by {
-    column_loses(careful, careless, at, column)
+    column_loses(careful, careless, at, column)  // It holds row by row.
   }
 
   prove Column.all.sum(column => worth(careless, column))
       <= Column.all.sum(column => worth(careful, column)) - 3 by {
-    cases harmed
+    cases harmed  // Just one of the nine columns has to lose.
   }
 }
 

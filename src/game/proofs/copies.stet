@@ -62,7 +62,6 @@ pub proof fn no_copy_starts_removed(parcels: Size, dirty: [DirtyRow], went_to: [
     every at in parcels..dirty.size { not is_accounted_for(at, dirty, went_to) }
   }
 
-  prove every at in 0..dirty.size { is_left(went_to, at) }
   prove if starts_with_parcels(parcels, dirty) {
     every at in parcels..dirty.size {
       dirty[dirty[at].origin].origin == dirty[at].origin and not is_first(at, dirty, went_to)

@@ -67,7 +67,6 @@ proof fn report_totals_the_rows(night: Replay) {
       and report.columns.sum(it => it.damaged) == total(night.followed, Column.all, :damaged)
   }
 
-  report_counts_the_rows(night)
   if night.report() is some(report) { tallies_add_up(report.columns, Column.all, night.followed) }
 }
 
