@@ -1,7 +1,7 @@
 # Notes
 
 ## Open questions
-None.
+- **Does a reply's time count as seeing the opponent's moves?** It's taken not to. A debrief runs the night's steps again, so the spoiler's takes up to some 40 ms longer when they're more work. By then the spoiler has no move left. The alternative is to work out and store the faults' counts when the night is played.
 
 ## Rules that must always hold
 1. Every hidden cell is compared exactly with its clean original, following its row through merges and deletions.

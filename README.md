@@ -34,8 +34,9 @@ steps='{"steps":[
 curl -s $match/preview -H "$bob" --json "$steps"
 curl -s -X PUT $match/steps -H "$bob" --json "$steps"
 
-# This is empty until the first night.
+# These have nothing to show until the first night.
 curl -s $match/nights -H "$bob"
+curl -s $match/nights/1/debrief -H "$bob"
 ```
 
 | Route | What it does |
@@ -53,6 +54,8 @@ curl -s $match/nights -H "$bob"
 | `POST /matches/:id/preview` | The sample after some `steps`, and the position that each row `went_to`. Nothing is saved or scored |
 | `PUT /matches/:id/steps` | Replaces the cleaner's `steps`, for the nights still to come |
 | `GET /matches/:id/nights` | Each night's report, in total and by column |
+| `GET /matches/:id/nights/:n/debrief` | Night 1 to 7, `by_step` and `by_fault`. Your opponent's list is null until the match is over |
+| `GET /matches/:id/nights/:n/mistakes` | Once the match is over, that night's `rows` with a wrong cell. It takes `limit` and `from`, as the list of matches does |
 | `GET /healthz` | Whether the server is up |
 
 A refusal looks like `{"error":"no_trace","message":"faults[0] leaves no trace in the sample"}`.
@@ -74,9 +77,18 @@ A refusal looks like `{"error":"no_trace","message":"faults[0] leaves no trace i
 
 A duplicate row is also worth a point: to the cleaner if it's gone and its parcel still has a row of its own, and otherwise to the spoiler. Points can go below zero. After the seventh night the higher total wins, and each player sees the other's moves.
 
+**Explaining.** A debrief gives each `step` that was in on that night its `rescued`, `damaged`, `duplicates_removed` and `points` for the cleaner. It gives each `fault` its `price`, `rescued`, `left_wrong`, `duplicates_removed`, `duplicates_left` and `points` for the spoiler.
+- *Which step?* The table is judged after each step, as if the list ended there. A rescued cell belongs to the last step that turned it right, a damaged one to the last that turned it wrong, and a removed duplicate to the step that made it so.
+- *Which fault?* A cell that started wrong belongs to the last fault that changed its text. A copy's cells belong to the same faults as its row's, except one that its own typo changed. That cell, and the copy itself, belong to the near-duplicate fault that made it.
+- *Which copy?* If its parcel still has a row of its own, a copy is removed when it's gone, or is the first such row. Every other copy is left.
+
+A mistake has its `row` in the dirty table, its `clean`, `dirty` and `cleaned` texts, and its `wrong` cells. `cleaned` is the row that it was judged by, or null. A wrong cell looks like `{"outcome":"damaged","column":"depot","step":0}` or `{"outcome":"left_wrong","column":"depot","fault":0}`. Positions count from 0.
+
+On both routes, a night that hasn't been played gets 404, and one from before steps were kept gets 409 `no_debrief`. Otherwise, the mistakes get 409 `wrong_phase` until the match is over.
+
 ## What's proved, and what isn't
 
-These follow the six rules in NOTES.md. A proof covers every input, for the calls that return, and trusts the libraries, such as the store and the readers of dates and numbers.
+These follow the eight rules in NOTES.md. A proof covers every input, for the calls that return, and trusts the libraries, such as the store and the readers of dates and numbers.
 
 **1. Every hidden cell is compared with its clean original.**
 - *Proved:* A night scores 500 parcels from the match's hidden seed, with its faults and steps. Each dirty row is tied to the parcel that it came from. One step deletes, edits or merges only the rows that it picks, merges only those that agree in its columns, and records where each went. A row that no step picks is found again unchanged. Given where the steps left each row, every cell is counted once, as kept, rescued, left wrong or damaged, by exact comparison with its own parcel's clean row. A deleted row is never judged by another parcel's. No repair makes a cell longer than 100 bytes.
@@ -91,9 +103,9 @@ These follow the six rules in NOTES.md. A proof covers every input, for the call
 - *Only tested:* What a parcel would look like without one fault, which the claims take from the code. That a new version of the program draws the same rows for a stored match, by fingerprints of one match and of each kind of fault.
 
 **4. Secrets are kept.**
-- *Proved:* A match's two seeds are separate random draws, made for that match. Until a night is due, the hidden seed makes no difference to the match as it's shown, its sample, its reports so far, or the answer to a move, including a refusal. Between nights and before the seventh, the same goes for the steps, to anyone but the cleaner, and for the faults, to anyone but the spoiler. The faults do show in the sample's rows, and both show in each night's report, as they're meant to. Looking up a match gives an outsider the same answer as if it weren't there.
-- *Only tested:* That the routes call those functions with the real caller and send nothing more, and listing, challenging, previewing and withdrawing. For those, the whole server runs in two worlds that differ in the hidden seed, the faults, the steps or whether a match exists, and the replies are compared.
-- *Not checked:* How long a reply takes, and how much a player can work out from the reports' counts.
+- *Proved:* A match's two seeds are separate random draws, made for that match. Until a night is due, the hidden seed makes no difference to the match as it's shown, its sample, its reports so far, or the answer to a move, including a refusal. Between nights and before the seventh, the same goes for the steps, including those of past nights, to anyone but the cleaner, and for the faults, to anyone but the spoiler. The faults do show in the sample's rows, and all three show in a played night's report and debrief, as they're meant to. A debrief goes only to a player, and has their opponent's list only after the seventh night. The mistakes go only to a player, and only then. Looking up a match gives an outsider the same answer as if it weren't there.
+- *Only tested:* That the routes call those functions with the real caller and send nothing more, and listing, challenging, previewing and withdrawing. For those, the whole server runs in two worlds that differ in the hidden seed, the faults, the steps or whether a match exists, and the replies are compared. That your own list in a debrief is the same whichever of your opponent's moves made those rows, and however many.
+- *Not checked:* How long a reply takes, and how much a player can work out from the counts in reports and debriefs. A debrief does take longer when the steps are more work.
 
 **5. Each night is scored once.**
 - *Proved, for every route and job:* Nights are 24 hours apart, from one that's 12 to 36 hours after the faults. None is played early, skipped or repeated. Steps can't change while a night is due. Seeds, faults and reports never change.
@@ -104,5 +116,13 @@ These follow the six rules in NOTES.md. A proof covers every input, for the call
 - *Proved, for every route and job:* A match starts as a challenge by its challenger, to someone else. Only the opponent accepts it, only the spoiler plays faults, only the cleaner changes steps, and only its players withdraw it, before it has begun. Given a pair's last match, the next comes after it's over, and has the other spoiler.
 - *Proved:* Once a player has left, looking up a match of theirs that hasn't begun finds nothing.
 - *Only tested:* Finding that last match, against a plain list. Signing in. That each route accepts a valid request, and saves what was sent.
+
+**7. A night's explanation adds up to its report.**
+- *Proved:* The steps' counts and points add up to the stored report's, and so do the faults'. Each entry's points follow from its own counts. In every column, the mistakes have as many cells damaged and left wrong as the report, and no row is listed twice. A page has as many of them as fit, in order, and its `next` names the one after. Which copies count as removed follows the rule above. The step that's found for a cell or a copy is the last one that changed how it's judged.
+- *Only tested:* Which fault is found, that each count and each wrong cell goes to the move that was found, and a mistake's texts, against a plain model. A fault's price, the JSON, and following `next` through all the pages. That the largest night is explained within a second.
+
+**8. A night is explained with its own steps, and that never changes.**
+- *Proved:* Each new night keeps the steps that it was scored with, no route or job changes them, and its debrief lists just those. Whatever happens in the match afterward, a list that you've been given stays the same, and so do the mistakes.
+- *Only tested:* That they outlast a restart, and that nights from an older version have no debrief. An explanation is worked out again on each read, so a new version of the program could change it. A fingerprint of one night, with every condition and repair, tests that it doesn't.
 
 The rules in `State.rules`, which are most of 5 and 6, are also checked at every change to the data.
