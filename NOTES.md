@@ -1,7 +1,7 @@
 # Notes
 
 ## Open questions
-- **Does a reply's time count as seeing the opponent's moves?** It's taken not to. A debrief runs the night's steps again, so the spoiler's takes up to some 40 ms longer when they're more work. By then the spoiler has no move left. The alternative is to work out and store the faults' counts when the night is played.
+- **May the spoiler know that the cleaner has no steps in?** It's taken that they may not. The ticket for `waiting_for` would give the spoiler `"opponent"` just while there are none, but rule 4 hides how many there are, and the ticket doesn't name it. So while a match is `cleaning`, its spoiler always gets null, and has it in neither filtered list. The alternative is to make an exception in rule 4 for whether there are any.
 
 ## Rules that must always hold
 1. Every hidden cell is compared exactly with its clean original, following its row through merges and deletions.
@@ -12,6 +12,9 @@
 6. We take turns as spoiler and cleaner, and nobody makes my move for me.
 7. A night's steps, its faults and its mistakes each add up exactly to that night's report, in every count that they share, with nothing counted twice.
 8. A night is explained with the steps that it was scored with, and its explanation never changes.
+9. A match that's waiting for my move is always in my `waiting_for=you` list, and no other is.
+10. The `waiting_for` filter and the field always agree.
+11. If I make my moves as I page through that list, no match that's still waiting for me is skipped or repeated.
 
 ## Other rules
 - Two players have one match at a time. In their first, the challenger spoils. A withdrawn match isn't a turn.
@@ -31,3 +34,6 @@
 - A night that was played before steps were kept can't be explained, and gets 409 `no_debrief`. One that was due then, and is only played afterward, is explained.
 - A `from` that isn't one of a night's cursors gets the first page of its mistakes, as it does in the list of matches.
 - A `damaged` cell has no `fault` field, and a `left_wrong` cell has no `step`, even if a step changed it.
+- A reply's time doesn't count as seeing the opponent's moves. The spoiler's debrief takes up to some 40 ms longer when the steps are more work.
+- A match that's withdrawn because a player left waits for nobody, even in the moment before it's gone from the full list.
+- An empty `waiting_for=` gets 400, as an empty `limit=` does. A `from` only goes on with the list that it came from, and gets the first page of any other.
