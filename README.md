@@ -46,7 +46,7 @@ curl -s $match/nights/1/debrief -H "$bob"
 | `POST /logout`, `DELETE /me` | End the session, or the account. Ten minutes after logging in, the second needs the `password` |
 | `POST /matches` | Challenges an `opponent`, by name |
 | `GET /matches` | Your matches, newest first. It takes `limit` (up to 200) and `from`, which is the last page's `next` |
-| `GET /matches/:id` | The `phase` (invited, spoiling, cleaning or finished), players, points, `winner`, and the moves that you may see |
+| `GET /matches/:id` | The `phase` (invited, spoiling, cleaning or finished), `waiting_for`, players, points, `winner`, and the moves that you may see |
 | `POST /matches/:id/accept` | Accepts a challenge |
 | `DELETE /matches/:id` | Declines or withdraws, until the faults are in |
 | `GET /matches/:id/sample` | The sample. Until the faults are in, it's clean, and only the spoiler sees it |
@@ -61,6 +61,8 @@ curl -s $match/nights/1/debrief -H "$bob"
 A refusal looks like `{"error":"no_trace","message":"faults[0] leaves no trace in the sample"}`.
 
 ## The rules
+
+**Whose move.** Every reply that shows a match has `waiting_for`, which is `"you"`, `"opponent"` or null. A match waits for the player who was challenged while it's invited, for the spoiler while it's spoiling, and for the cleaner while it's cleaning with no steps in, or an empty list. Only the cleaner is told that last one. The spoiler gets null all week, since whether there are any steps is a secret.
 
 **Spoiling.** Play 1 to 8 faults, for at most 200 points. Each has a `kind`, a `column` and the `percent` of parcels that it strikes, and may keep to one `depot`, one `carrier` or both. Its price is its kind's rate times its percent, divided by 4 for a depot and by 3 for a carrier, and rounded up. Each fault has to leave a trace in the sample: an extra row, or a cell that breaks its column's rule and wouldn't without that fault.
 

@@ -20,6 +20,7 @@ pub type Role = spoiler | cleaner
 pub type Phase = invited | spoiling | cleaning | finished
 
 pub type Winner = spoiler | cleaner | draw
+pub type WaitingFor = you | opponent
 
 pub type Refusal =
   | not_your_move
@@ -105,6 +106,18 @@ pub fn Match.phase(self) -> Phase {
 
 // Until the faults are in, either player may withdraw.
 pub fn Match.has_begun(self) -> Bool { @phase() is not (:invited | :spoiling) }
+
+// Whose move it is, as far as the viewer may know.
+pub fn Match.waiting_for(self, viewer: Str) -> WaitingFor? {
+  role = try @role_of(viewer)
+  match @phase() {
+    :invited => if viewer == @challenger { :opponent } else { :you }
+    :spoiling => if role is :spoiler { :you } else { :opponent }
+    // The spoiler is told nothing, since whether there are any steps is the cleaner's secret.
+    :cleaning => if role is :cleaner and @steps.is_empty() { :you } else { none }
+    :finished => none
+  }
+}
 
 fn Match.check_phase(self, needed: Phase) {
   if @phase() != needed { fail Refusal.wrong_phase(@phase()) }

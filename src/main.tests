@@ -107,6 +107,7 @@ test "matches are listed newest first, and 20 challenges may be open" with scena
 }
 
 const all_in_grams = `{"faults":[{"kind":"in_grams","column":"weight_kg","percent":100}]}`
+const all_in_cents = `{"faults":[{"kind":"in_cents","column":"price_usd","percent":100}]}`
 
 test "the cleaner sees the sample once it's spoiled, and not the faults" with scenarios {
   with_server(() => {
@@ -428,13 +429,12 @@ fn pages_of(player: TestClient, mistakes: Str, limit: Int) -> List<List<SentMist
 
 test "the mistakes open when the match is over, and come in pages" with scenarios {
   set_time_limit(2m)
-  cents = `{"faults":[{"kind":"in_cents","column":"price_usd","percent":100}]}`
   set_depot = `{"repair":{"do":"set","column":"depot","text":"x"}}`
   divide = `{"repair":{"do":"divide","column":"price_usd","by":10}}`
   with_server(() => {
     (ann, bo) = (sign_up("ann"), sign_up("bo"))
     path = arrange(ann, bo, "bo")
-    _ = ann.post("{path}/faults", cents)
+    _ = ann.post("{path}/faults", all_in_cents)
     _ = bo.put("{path}/steps", step_list([
       set_depot,
       set_depot.replace(`"x"`, `"y"`),
@@ -634,6 +634,99 @@ test "a match plays out after a player has left" with scenarios {
       expect ann.get("{path}{part}").status() == 200
       expect newcomer.get("{path}{part}").status() == 404
     }
+  })
+}
+
+fn waiting(reply: Reply) -> Text { reply.json_at("waiting_for").trim_chars(`"`) }
+
+// Returns a match's `waiting_for`, which has to be the same by itself and in the player's list.
+fn waiting_at(player: TestClient, path: Str) -> Text {
+  shown = player.get(path)
+  expect player.get("/matches").contains(shown.body)
+  waiting(shown)
+}
+
+test "a challenge waits for the player who was challenged" with scenarios {
+  with_server(() => {
+    (ann, bo) = (sign_up("ann"), sign_up("bo"))
+    made = challenge(ann, "bo")
+    path = "/matches/{made.text_at("id")}"
+    expect waiting(made) == "opponent"
+    expect waiting_at(bo, path) == "you" and waiting_at(ann, path) == "opponent"
+  })
+}
+
+test "an accepted match waits for the spoiler, until their faults are taken" with scenarios {
+  with_server(() => {
+    (ann, bo) = (sign_up("ann"), sign_up("bo"))
+    path = "/matches/{challenge(ann, "bo").text_at("id")}"
+    expect waiting(bo.post("{path}/accept", "")) == "opponent"
+    expect waiting_at(ann, path) == "you"
+
+    too_dear = all_in_grams.replace("grams", "pounds")
+    expect refusal(ann.post("{path}/faults", too_dear)) == "422 over_budget"
+    expect waiting_at(ann, path) == "you" and waiting_at(bo, path) == "opponent"
+  })
+}
+
+test "a spoiled match waits for the cleaner, whenever they have no steps in" with scenarios {
+  with_server(() => {
+    (ann, bo) = (sign_up("ann"), sign_up("bo"))
+    path = arrange(ann, bo, "bo")
+    expect ann.post("{path}/faults", all_in_cents).status() == 200
+    expect waiting_at(bo, path) == "you"
+    expect bo.post("{path}/preview", delete_all).status() == 200
+    expect waiting_at(bo, path) == "you"
+    kill()
+    start([])
+    expect waiting_at(bo, path) == "you"
+    skip_ahead(day)
+    expect reports(bo, path).size == 1 and waiting_at(bo, path) == "you"
+
+    expect waiting(bo.put("{path}/steps", delete_all)) == "null"
+    expect waiting_at(bo, path) == "null"
+    expect waiting(bo.put("{path}/steps", step_list([]))) == "you"
+    expect waiting_at(bo, path) == "you"
+  })
+}
+
+test "the spoiler isn't told whether the cleaner has steps in" with scenarios {
+  with_server(() => {
+    (ann, bo) = (sign_up("ann"), sign_up("bo"))
+    path = arrange(ann, bo, "bo")
+    spoiled = ann.post("{path}/faults", all_in_cents)
+    expect waiting(spoiled) == "null"
+    for steps in [delete_all, step_list([])] {
+      expect bo.put("{path}/steps", steps).status() == 200
+      expect ann.get(path).body == spoiled.body and waiting_at(ann, path) == "null"
+    }
+  })
+}
+
+test "a finished match waits for nobody, and the next for its new spoiler" with scenarios {
+  with_server(() => {
+    (ann, bo) = (sign_up("ann"), sign_up("bo"))
+    path = spoiled_match(ann, bo)
+    skip_ahead(day * 7)
+    expect waiting_at(ann, path) == "null" and waiting_at(bo, path) == "null"
+
+    again = "/matches/{challenge(ann, "bo").text_at("id")}"
+    expect bo.get(again).text_at("spoiler") == "bo" and waiting_at(bo, again) == "you"
+    expect waiting(bo.post("{again}/accept", "")) == "you"
+    expect waiting_at(ann, again) == "opponent"
+  })
+}
+
+test "a match that an older version stored says whose move it is" with scenarios {
+  scenarios.run(main, autostart: false, () => {
+    for (name, contents) in old_store { scenarios.write_file("data/{name}", contents) }
+    move_clock(day * 2 + 1h)
+    start([])
+    bo = log_in("bo")
+    path = "/matches/{bo.get("/matches").text_at("matches.0.id")}"
+    expect waiting_at(bo, path) == "null"
+    expect bo.put("{path}/steps", step_list([])).status() == 200
+    expect waiting_at(bo, path) == "you"
   })
 }
 

@@ -2,7 +2,7 @@
 // Match isn't sent by accident.
 import json { Json }
 import server/members { Members }
-import ./duel { Debrief, Match, Night, Phase, Winner }
+import ./duel { Debrief, Match, Night, Phase, WaitingFor, Winner }
 import ./game/debrief { FaultShare, Mistake, StepShare, WrongCell }
 import ./game/faults { Fault }
 import ./game/parcels { Column, Row }
@@ -13,6 +13,7 @@ import ./game/steps { Cleaned, Step }
 pub data MatchView {
   id: Text,
   phase: Phase,
+  waiting_for: WaitingFor?,
   challenger: Text?,
   spoiler: Text?,
   cleaner: Text?,
@@ -34,6 +35,7 @@ pub fn match_view(id: Str, game: Match, viewer: Str, people: Members) -> MatchVi
   MatchView {
     id,
     phase: game.phase(),
+    waiting_for: game.waiting_for(viewer),
     challenger: people.get(game.challenger)?.name,
     spoiler: people.get(game.spoiler)?.name,
     cleaner: people.get(game.cleaner)?.name,
