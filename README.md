@@ -45,7 +45,7 @@ curl -s $match/nights/1/debrief -H "$bob"
 | `POST /join`, `POST /login` | Take a `name` and a `password`, and return a `token` |
 | `POST /logout`, `DELETE /me` | End the session, or the account. Ten minutes after logging in, the second needs the `password` |
 | `POST /matches` | Challenges an `opponent`, by name |
-| `GET /matches` | Your matches, newest first. It takes `limit` (up to 200) and `from`, which is the last page's `next` |
+| `GET /matches` | Your matches, newest first. It takes `limit` (up to 200) and `from`, which is the last page's `next`. With `waiting_for=you` or `waiting_for=opponent`, it has only those matches |
 | `GET /matches/:id` | The `phase` (invited, spoiling, cleaning or finished), `waiting_for`, players, points, `winner`, and the moves that you may see |
 | `POST /matches/:id/accept` | Accepts a challenge |
 | `DELETE /matches/:id` | Declines or withdraws, until the faults are in |

@@ -639,11 +639,22 @@ test "a match plays out after a player has left" with scenarios {
 
 fn waiting(reply: Reply) -> Text { reply.json_at("waiting_for").trim_chars(`"`) }
 
-// Returns a match's `waiting_for`, which has to be the same by itself and in the player's list.
+// Returns a match's `waiting_for`, which has to be the same by itself and in the player's lists.
 fn waiting_at(player: TestClient, path: Str) -> Text {
   shown = player.get(path)
   expect player.get("/matches").contains(shown.body)
+  for whom in ["you", "opponent"] {
+    is_listed = player.get("/matches?waiting_for={whom}").contains(shown.text_at("id"))
+    expect is_listed == (waiting(shown) == whom)
+  }
+
   waiting(shown)
+}
+
+const no_matches = `{"matches":[],"next":null}`
+
+fn filtered_lists(player: TestClient) -> List<Text> {
+  ["you", "opponent"].map(whom => player.get("/matches?waiting_for={whom}").body)
 }
 
 test "a challenge waits for the player who was challenged" with scenarios {
@@ -653,6 +664,11 @@ test "a challenge waits for the player who was challenged" with scenarios {
     path = "/matches/{made.text_at("id")}"
     expect waiting(made) == "opponent"
     expect waiting_at(bo, path) == "you" and waiting_at(ann, path) == "opponent"
+    expect filtered_lists(bo) == [bo.get("/matches").body, no_matches]
+    expect filtered_lists(ann) == [no_matches, ann.get("/matches").body]
+
+    expect bo.delete(path).status() == 204
+    for player in [ann, bo] { expect filtered_lists(player) == [no_matches, no_matches] }
   })
 }
 
@@ -714,6 +730,72 @@ test "a finished match waits for nobody, and the next for its new spoiler" with 
     expect bo.get(again).text_at("spoiler") == "bo" and waiting_at(bo, again) == "you"
     expect waiting(bo.post("{again}/accept", "")) == "you"
     expect waiting_at(ann, again) == "opponent"
+  })
+}
+
+// Ann, Cy and Di challenge Bo, in that order, and then he challenges Eve.
+fn busy_bo() -> TestClient {
+  bo = sign_up("bo")
+  for name in ["ann", "cy", "di"] { expect challenge(sign_up(name), "bo").status() == 201 }
+  _ = sign_up("eve")
+  expect challenge(bo, "eve").status() == 201
+  bo
+}
+
+// Returns whom Bo plays in each match on a page.
+fn rivals(page: Reply) -> List<Text> {
+  List.filled_by(page.int_at("matches.size"), i => {
+    spoiler = page.text_at("matches.{i}.spoiler")
+    if spoiler == "bo" { page.text_at("matches.{i}.cleaner") } else { spoiler }
+  })
+}
+
+test "a filtered list pages through just its own matches, newest first" with scenarios {
+  with_server(() => {
+    bo = busy_bo()
+    first = bo.get("/matches?waiting_for=you&limit=2")
+    expect rivals(first) == ["di", "cy"]
+    second = bo.get("/matches?waiting_for=you&limit=2&from={first.text_at("next")}")
+    expect rivals(second) == ["ann"] and second.json_at("next") == "null"
+    expect rivals(bo.get("/matches")) == ["eve", "di", "cy", "ann"]
+
+    // No empty page follows a full one, though he has older matches.
+    theirs = bo.get("/matches?waiting_for=opponent&limit=1")
+    expect rivals(theirs) == ["eve"] and theirs.json_at("next") == "null"
+
+    for other_list in ["/matches?limit=9", "/matches?waiting_for=opponent"] {
+      expect bo.get("{other_list}&from={first.text_at("next")}").body == bo.get(other_list).body
+    }
+  })
+}
+
+test "answering challenges between pages skips and repeats none" with scenarios {
+  (method, part, status) = each(("POST", "/accept", 200), ("DELETE", "", 204))
+  with_server(() => {
+    bo = busy_bo()
+    all = bo.get("/matches")
+    first = bo.get("/matches?waiting_for=you&limit=1")
+    expect rivals(first) == ["di"]
+    for i in [1, 2] {
+      expect bo.call(method, "/matches/{all.text_at("matches.{i}.id")}{part}", "").status()
+        == status
+    }
+
+    second = bo.get("/matches?waiting_for=you&limit=1&from={first.text_at("next")}")
+    expect rivals(second) == ["ann"] and second.json_at("next") == "null"
+  })
+}
+
+test "any other waiting_for is refused, as a bad limit is" with scenarios {
+  with_server(() => {
+    ann = sign_up("ann")
+    for value in ["me", "null", "", "You", "0"] {
+      for name in ["waiting_for", "limit"] {
+        expect refusal(ann.get("/matches?{name}={value}")) == "400 bad_request"
+      }
+    }
+
+    expect ann.get("/matches?waiting_for=you&from=").body == no_matches
   })
 }
 

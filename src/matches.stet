@@ -4,7 +4,7 @@ import json { Json }
 import server/http { Created, Reply, Request, Response, SignedIn }
 import server/verbs { Verbs }
 import ./access
-import ./duel { Match, Refusal }
+import ./duel { Match, Refusal, WaitingFor }
 import ./state { database }
 import ./views { MatchView }
 
@@ -54,18 +54,23 @@ fn challenge(caller: SignedIn<Text>, request: Request, wanted: Challenge) -> Res
 pub type PageSize = Int where 1 <= it <= 200
 pub data Paging is http.Query { from: Text = "", limit: PageSize = 50 }
 
+data Filter { waiting_for: WaitingFor? }
+Filter is http.Query { null_is_none = false }
+
 data MatchList { matches: List<MatchView>, next: Text? }
 MatchList is Json { writes_null = true }
 
-fn list(caller: SignedIn<Text>, request: Request, paging: Paging) -> MatchList {
+fn list(caller: SignedIn<Text>, request: Request, filter: Filter, paging: Paging) -> MatchList {
   people = database.members()
   database.read(request, state => {
-    newest_first = state.matches.all_with_key(it => it.player, caller.id).reversed()
-    page = newest_first.page(
-      paging.from,
-      paging.limit,
-      (id, game) => views.match_view(id, game, caller.id, people),
-    )
+    // Both are in the order of ids, so no move changes a match's place among the pages.
+    oldest_first = match filter.waiting_for {
+      some(whom) => state.matches.all_with_key(it => it.waiting, (caller.id, whom.name))
+      none => state.matches.all_with_key(it => it.player, caller.id)
+    }
+
+    page = oldest_first.reversed()
+      .page(paging.from, paging.limit, (id, game) => views.match_view(id, game, caller.id, people))
     MatchList { matches: page.items, next: page.next }
   })
 }

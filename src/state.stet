@@ -6,6 +6,7 @@ import ./duel { Match }
 
 pub data MatchIndexes {
   player: store.Index<Text>,
+  waiting: store.Index<(Text, Text)>,  // A player, and the name of their `waiting_for`.
   pair: store.Index<(Text, Text)>,
   open_challenge: store.Index<Text>,
   night: store.Due,
@@ -13,8 +14,11 @@ pub data MatchIndexes {
 
 pub MatchIndexes is store.Indexes<Text, Match> {
   fn add_keys(edit self, _id: Text, game: Match) {
-    @player.add(game.spoiler)
-    @player.add(game.cleaner)
+    for player in [game.spoiler, game.cleaner] {
+      @player.add(player)
+      if game.waiting_for(player) is some(whom) { @waiting.add((player, whom.name)) }
+    }
+
     @pair.add(pair_key(game.spoiler, game.cleaner))
     if game.phase() is not :finished { @open_challenge.add(game.challenger) }
     @night.add(game.next_night)
