@@ -13,12 +13,14 @@ pub fn own_match(state: State, people: Members, player: Str, id: Str) -> Match {
   }
 
   game = error.found(state.matches.get(id))
-  if game.role_of(player) is none { fail error.not_found() }
-
-  // Leaving withdraws a match at once, though `State.remove_member` only removes it a moment later.
-  is_deserted = people.get(game.spoiler) is none or people.get(game.cleaner) is none
-  if is_deserted and not game.has_begun() { fail error.not_found() }
+  if game.role_of(player) is none or is_withdrawn(game, people) { fail error.not_found() }
   game
+}
+
+// Leaving withdraws a match at once, though `State.remove_member` only removes it a moment later.
+pub fn is_withdrawn(game: Match, people: Members) -> Bool {
+  is_deserted = people.get(game.spoiler) is none or people.get(game.cleaner) is none
+  is_deserted and not game.has_begun()
 }
 
 // Makes a move in one of the player's matches, saves it, and returns the match as it now is.

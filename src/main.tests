@@ -799,6 +799,36 @@ test "any other waiting_for is refused, as a bad limit is" with scenarios {
   })
 }
 
+// The library removes a member's matches in a later change, so these requests race with that.
+test "a match that's withdrawn by leaving at once waits for nobody" with scenarios {
+  with_server(() => {
+    (ann, bo, cy) = (sign_up("ann"), sign_up("bo"), sign_up("cy"))
+    whom = each("you", "opponent")
+    for (rival, name) in [(cy, "cy"), (ann, "ann")] {
+      made = if whom == "you" { challenge(rival, "bo") } else { challenge(bo, name) }
+      expect made.status() == 201
+    }
+
+    (filtered, full) = simulate(only: [], () => {
+      expect ann.delete("/me").status() == 204
+      tasks.all(() => bo.get("/matches?waiting_for={whom}&limit=1"), () => bo.get("/matches"))
+    })
+
+    expect rivals(filtered) == ["cy"] and filtered.json_at("next") == "null"
+    expect full.body.count("\"waiting_for\":\"{whom}\"") == 1
+  })
+}
+
+test "a match that has begun still waits for its cleaner after the spoiler leaves" with scenarios {
+  with_server(() => {
+    (ann, bo) = (sign_up("ann"), sign_up("bo"))
+    path = spoiled_match(ann, bo)
+    expect ann.delete("/me").status() == 204
+    wait(1m)
+    expect waiting_at(bo, path) == "you"
+  })
+}
+
 test "a match that an older version stored says whose move it is" with scenarios {
   scenarios.run(main, autostart: false, () => {
     for (name, contents) in old_store { scenarios.write_file("data/{name}", contents) }

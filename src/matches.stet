@@ -69,8 +69,12 @@ fn list(caller: SignedIn<Text>, request: Request, filter: Filter, paging: Paging
       none => state.matches.all_with_key(it => it.player, caller.id)
     }
 
-    page = oldest_first.reversed()
-      .page(paging.from, paging.limit, (id, game) => views.match_view(id, game, caller.id, people))
+    page = oldest_first.reversed().page(paging.from, paging.limit, (id, game) => {
+      // The index still has a match that was withdrawn a moment ago, by a player's leaving.
+      view = views.match_view(id, game, caller.id, people)
+      if filter.waiting_for is none or view.waiting_for == filter.waiting_for { view } else { none }
+    })
+
     MatchList { matches: page.items, next: page.next }
   })
 }

@@ -2,6 +2,7 @@
 // Match isn't sent by accident.
 import json { Json }
 import server/members { Members }
+import ./access
 import ./duel { Debrief, Match, Night, Phase, WaitingFor, Winner }
 import ./game/debrief { FaultShare, Mistake, StepShare, WrongCell }
 import ./game/faults { Fault }
@@ -35,7 +36,7 @@ pub fn match_view(id: Str, game: Match, viewer: Str, people: Members) -> MatchVi
   MatchView {
     id,
     phase: game.phase(),
-    waiting_for: game.waiting_for(viewer),
+    waiting_for: if access.is_withdrawn(game, people) { none } else { game.waiting_for(viewer) },
     challenger: people.get(game.challenger)?.name,
     spoiler: people.get(game.spoiler)?.name,
     cleaner: people.get(game.cleaner)?.name,
