@@ -842,6 +842,140 @@ test "a match that an older version stored says whose move it is" with scenarios
   })
 }
 
+test "a match that still waits is on one page, whatever moves race with the reads" with scenarios {
+  with_server(() => {
+    bo = busy_bo()
+    (all, ann, eve) = (bo.get("/matches"), log_in("ann"), log_in("eve"))
+    (with_eve, with_di) = (all.text_at("matches.0.id"), all.text_at("matches.1.id"))
+    (listed, statuses) = simulate(
+      only: [],
+      () => tasks.all(
+        () => ids_in_pages(bo, "waiting_for=you", 1),
+        () => tasks.all(
+          () => bo.post("/matches/{with_di}/accept", "").status(),
+          () => eve.post("/matches/{with_eve}/accept", "").status(),
+          () => ann.delete("/matches/{all.text_at("matches.3.id")}").status(),
+        ),
+      ),
+    )
+
+    expect statuses == (200, 200, 204)
+    expect listed.has(all.text_at("matches.2.id"))
+    expect listed == ids_on(all).filter(id => listed.has(id))
+    expect ids_in_pages(bo, "waiting_for=you", 1) == [with_eve, all.text_at("matches.2.id")]
+  })
+}
+
+fn ids_on(page: Reply) -> List<Text> {
+  List.filled_by(page.int_at("matches.size"), i => page.text_at("matches.{i}.id"))
+}
+
+// Follows `next` to the end of a list. Only the last page may be short.
+fn ids_in_pages(player: TestClient, filter: Str, limit: Int) -> List<Text> {
+  var ids = List<Text>(), from = ""
+  loop {
+    page = player.get("/matches?{filter}&limit={limit}&from={from}")
+    ids.append(ids_on(page))
+    if page.json_at("next") == "null" { return ids }
+    expect page.int_at("matches.size") == limit
+    from = page.text_at("next")
+  }
+}
+
+type Member = ann | bo | cy
+type Stage = invited | spoiling | no_steps | has_steps | finished
+data ModelMatch { id: Text, challenged: Member, spoiler: Member, cleaner: Member, stage: Stage }
+
+fn ModelMatch.has(self, member: Member) -> Bool { member == @spoiler or member == @cleaner }
+
+fn ModelMatch.told_to(self, member: Member) -> Str {
+  awaited = match @stage {
+    :invited => @challenged
+    :spoiling => @spoiler
+    :no_steps if member == @cleaner => @cleaner  // Rule 4 keeps this from the spoiler.
+    else => return "null"
+  }
+
+  if awaited == member { "you" } else { "opponent" }
+}
+
+// Makes the next move in a match that isn't over. Once the faults are in, steps go in and out.
+fn ModelMatch.advance(edit self, clients: [TestClient]) {
+  path = "/matches/{@id}"
+  (reply, stage) = match @stage {
+    :invited => (clients[Int(@challenged)].post("{path}/accept", ""), Stage.spoiling)
+    :spoiling => (clients[Int(@spoiler)].post("{path}/faults", all_in_grams), Stage.no_steps)
+    :no_steps => (clients[Int(@cleaner)].put("{path}/steps", delete_all), Stage.has_steps)
+    else => (clients[Int(@cleaner)].put("{path}/steps", step_list([])), Stage.no_steps)
+  }
+
+  expect reply.status() == 200
+  @stage = stage
+}
+
+// `moves` are made in the pair's open match, and the first is a challenge if they have none.
+type MoveCount = Int where 1 <= it <= 5
+type Action = moves(Member, Member, MoveCount) | withdraw(Member) | week | crash
+type Actions = List<Action> where it.size <= 10
+
+fn act(action: Action, clients: [TestClient], edit model: List<ModelMatch>) {
+  match action {
+    :moves(one, other, count) => if one != other {
+      for _ in 0..count {
+        last = model.find_last_where(it => it.has(one) and it.has(other))
+        if last is some(at) and model[at].stage is not :finished {
+          model[at].advance(clients)
+          continue
+        }
+
+        id = challenge(clients[Int(one)], other.name).text_at("id")
+        swaps = last is some(at) and model[at].spoiler == one
+        (spoiler, cleaner) = if swaps { (other, one) } else { (one, other) }
+        model.push(ModelMatch { id, challenged: other, spoiler, cleaner, stage: :invited })
+      }
+    }
+    :withdraw(member) => {
+      at = model.find_where(it => it.has(member) and it.stage is :invited | :spoiling) else return
+      expect clients[Int(member)].delete("/matches/{model.remove(at).id}").status() == 204
+    }
+    :week => {
+      skip_ahead(day * 8)
+      for edit game in model {
+        if game.stage is :no_steps | :has_steps { game.stage = :finished }
+      }
+    }
+    :crash => {
+      kill()
+      start([])
+    }
+  }
+}
+
+test "the field and the filter agree with a plain list" (actions: Actions) with scenarios {
+  set_time_limit(5m)
+  with_server(() => {
+    var model = List<ModelMatch>(), clients = Member.all.map(member => sign_up(member.name))
+    for action in actions {
+      act(action, clients, edit model)
+
+      // Several weeks could outlast a session.
+      if action is :week { clients = Member.all.map(member => log_in(member.name)) }
+      for member in Member.all {
+        (player, mine) = (clients[Int(member)], model.reversed().filter(it => it.has(member)))
+        expect ids_on(player.get("/matches")) == mine.map(it => it.id)
+        for game in mine {
+          expect waiting(player.get("/matches/{game.id}")) == game.told_to(member)
+        }
+
+        for whom in ["you", "opponent"] {
+          expect ids_in_pages(player, "waiting_for={whom}", 1)
+            == mine.filter(it => it.told_to(member) == whom).map(it => it.id)
+        }
+      }
+    }
+  })
+}
+
 // The next tests run in two worlds, and fail if an outsider is sent anything different by any
 // route. They're slow, since they try each word as :id with each number as :n. This sends the
 // requests that they can't make up by themselves.
