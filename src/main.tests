@@ -985,8 +985,10 @@ fn try_moves(player: TestClient, path: Str) {
   _ = player.delete(path)
 }
 
-test "nobody else can tell which steps the cleaner has in before the night" with scenarios {
+test "nobody else can tell which steps the cleaner has in, if any, before the night"
+    with scenarios {
   set_time_limit(10m)
+  other_steps = each(copy delete_all, step_list([]))
 
   // With weights in grams, each one in the sample would be tried as :n, which is too many requests.
   commas = all_in_grams.replace("in_grams", "decimal_comma")
@@ -998,10 +1000,11 @@ test "nobody else can tell which steps the cleaner has in before the night" with
       owner: bo,
       outsiders: [ann, cy, anonymous()],
       () => bo.put("{path}/steps", to_kilograms),
-      () => bo.put("{path}/steps", delete_all),
+      () => bo.put("{path}/steps", other_steps),
     )
 
     for outsider in [ann, cy] { try_moves(outsider, path) }
+    worlds.also_get(["/matches?waiting_for=you", "/matches?waiting_for=opponent"])
   })
 }
 
