@@ -1,6 +1,6 @@
 // One match between two players, and the moves that they may make in it. Its secrets are private
 // fields, so other modules only get them by saying who is asking.
-part proofs/explanations, proofs/harm, proofs/traces
+part proofs/explanations, proofs/harm, proofs/traces, proofs/waiting
 
 import time
 import server/store
@@ -109,6 +109,17 @@ pub fn Match.has_begun(self) -> Bool { @phase() is not (:invited | :spoiling) }
 
 // Whose move it is, as far as the viewer may know.
 pub fn Match.waiting_for(self, viewer: Str) -> WaitingFor? {
+  spec is_spoiler = viewer == @spoiler
+  spec is_cleaner = viewer == @cleaner and not is_spoiler
+  spec is_spoiling = @is_accepted and @faults.is_empty()
+  claim (result is some(:you))
+    == ((not @is_accepted and (is_spoiler or is_cleaner) and viewer != @challenger)
+      or (is_spoiling and is_spoiler)
+      or (@next_night is not none and @steps.is_empty() and is_cleaner))
+  claim (result is some(:opponent))
+    == ((not @is_accepted and (is_spoiler or is_cleaner) and viewer == @challenger)
+      or (is_spoiling and is_cleaner))
+
   role = try @role_of(viewer)
   match @phase() {
     :invited => if viewer == @challenger { :opponent } else { :you }

@@ -61,6 +61,10 @@ data MatchList { matches: List<MatchView>, next: Text? }
 MatchList is Json { writes_null = true }
 
 fn list(caller: SignedIn<Text>, request: Request, filter: Filter, paging: Paging) -> MatchList {
+  claim if succeeds and filter.waiting_for is some(whom) {
+    every listed in result.matches { listed.waiting_for == whom }
+  }
+
   people = database.members()
   database.read(request, state => {
     // Both are in the order of ids, so no move changes a match's place among the pages.

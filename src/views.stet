@@ -32,6 +32,9 @@ pub fn match_view(id: Str, game: Match, viewer: Str, people: Members) -> MatchVi
   claim result.cleaner_points == duel.cleaner_total(game.nights)
   claim result.spoiler_points == duel.spoiler_total(game.nights)
   claim result.winner == game.winner()
+  spec both_are_here = people.get(game.spoiler) is not none and people.get(game.cleaner) is not none
+  claim result.waiting_for
+    == if both_are_here or game.has_begun() { game.waiting_for(viewer) } else { none }
 
   MatchView {
     id,
