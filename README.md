@@ -90,7 +90,7 @@ On both routes, a night that hasn't been played gets 404, and one from before st
 
 ## What's proved, and what isn't
 
-These follow the eight rules in NOTES.md. A proof covers every input, for the calls that return, and trusts the libraries, such as the store and the readers of dates and numbers.
+These follow the eleven rules in NOTES.md. A proof covers every input, for the calls that return, and trusts the libraries, such as the store and the readers of dates and numbers.
 
 **1. Every hidden cell is compared with its clean original.**
 - *Proved:* A night scores 500 parcels from the match's hidden seed, with its faults and steps. Each dirty row is tied to the parcel that it came from. One step deletes, edits or merges only the rows that it picks, merges only those that agree in its columns, and records where each went. A row that no step picks is found again unchanged. Given where the steps left each row, every cell is counted once, as kept, rescued, left wrong or damaged, by exact comparison with its own parcel's clean row. A deleted row is never judged by another parcel's. No repair makes a cell longer than 100 bytes.
@@ -106,7 +106,7 @@ These follow the eight rules in NOTES.md. A proof covers every input, for the ca
 
 **4. Secrets are kept.**
 - *Proved:* A match's two seeds are separate random draws, made for that match. Until a night is due, the hidden seed makes no difference to the match as it's shown, its sample, its reports so far, or the answer to a move, including a refusal. Between nights and before the seventh, the same goes for the steps, including those of past nights, to anyone but the cleaner, and for the faults, to anyone but the spoiler. The faults do show in the sample's rows, and all three show in a played night's report and debrief, as they're meant to. A debrief goes only to a player, and has their opponent's list only after the seventh night. The mistakes go only to a player, and only then. Looking up a match gives an outsider the same answer as if it weren't there.
-- *Only tested:* That the routes call those functions with the real caller and send nothing more, and listing, challenging, previewing and withdrawing. For those, the whole server runs in two worlds that differ in the hidden seed, the faults, the steps or whether a match exists, and the replies are compared. That your own list in a debrief is the same whichever of your opponent's moves made those rows, and however many.
+- *Only tested:* That the routes call those functions with the real caller and send nothing more, and listing, challenging, previewing and withdrawing. For those, the whole server runs in two worlds that differ in the hidden seed, the faults, the steps, whether there are any steps, or whether a match exists, and the replies are compared. That your own list in a debrief is the same whichever of your opponent's moves made those rows, and however many.
 - *Not checked:* How long a reply takes, and how much a player can work out from the counts in reports and debriefs. A debrief does take longer when the steps are more work.
 
 **5. Each night is scored once.**
@@ -126,5 +126,16 @@ These follow the eight rules in NOTES.md. A proof covers every input, for the ca
 **8. A night is explained with its own steps, and that never changes.**
 - *Proved:* Each new night keeps the steps that it was scored with, no route or job changes them, and its debrief lists just those. Whatever happens in the match afterward, a list that you've been given stays the same, and so do the mistakes.
 - *Only tested:* That they outlast a restart, and that nights from an older version have no debrief. An explanation is worked out again on each read, so a new version of the program could change it. A fingerprint of one night, with every condition and repair, tests that it doesn't.
+
+**9. Your `waiting_for=you` list has just the matches that wait for you.**
+- *Proved:* A match's record says "you" or "opponent" exactly as "Whose move" describes, and neither once a player's leaving has withdrawn it. If it says "you", and no night is due, the match accepts a valid move of yours. If it says "opponent", it says "you" to them. A night is only played with no steps if the match was saying "you" to its cleaner.
+- *Only tested:* That the list finds every such match, against a plain list. That the routes ask as the real caller, and the JSON.
+
+**10. The filter and the field agree.**
+- *Checked on every call:* A filtered list tests each match's field before it lists it, and is proved to have no match with another value.
+- *Only tested:* That it leaves out none with that value, including after a restart.
+
+**11. Moving while you page skips and repeats nothing.**
+- *Only tested:* Accepting and declining between pages, and moves by several players that race with the reads.
 
 The rules in `State.rules`, which are most of 5 and 6, are also checked at every change to the data.
