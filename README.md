@@ -90,52 +90,60 @@ On both routes, a night that hasn't been played gets 404, and one from before st
 
 ## What's proved, and what isn't
 
-These follow the eleven rules in NOTES.md. A proof covers every input, for the calls that return, and trusts the libraries, such as the store and the readers of dates and numbers.
+These follow the eleven rules in NOTES.md. A proof covers every input, but all of them stop at the same places:
+- They're about the answers that are given, and don't rule out a crash or a hang. They trust the libraries, such as the store and the readers of dates and numbers.
+- The way in and out is only tested: signing in, and that each route accepts a valid request, acts as the real caller, saves what was sent, and sends the proved answer as JSON with nothing added.
+- They're about one version of the program. Samples and explanations are worked out again on each read, so an upgrade could change them, or leave an explanation at odds with its report. That it doesn't is only tested, on saved examples with each kind of fault, condition and repair.
 
 **1. Every hidden cell is compared with its clean original.**
-- *Proved:* A night scores 500 parcels from the match's hidden seed, with its faults and steps. Each dirty row is tied to the parcel that it came from. One step deletes, edits or merges only the rows that it picks, merges only those that agree in its columns, and records where each went. A row that no step picks is found again unchanged. Given where the steps left each row, every cell is counted once, as kept, rescued, left wrong or damaged, by exact comparison with its own parcel's clean row. A deleted row is never judged by another parcel's. No repair makes a cell longer than 100 bytes.
-- *Only tested:* Following a picked row through several steps, and which row a merge keeps, against a plain model. The generated table, and what each fault, condition and edit does.
+- *Proved:* A night scores 500 hidden parcels, with the match's faults and steps. Given where the steps left each row, every cell is counted once, by exact comparison with its own parcel's clean row. A deleted row is never judged by another parcel's.
+- *Proved:* A step deletes or edits only the rows that it picks, and a row that no step picks keeps its values. A merge only joins rows that agree in its columns. No repair makes a cell longer than 100 bytes.
+- *Only tested:* That a merge joins all the rows that it should, and keeps the first. That identical rows stay separate until a merge picks them. Following a picked row through several steps, and which of its parcel's rows judges a deleted one. The generated table, and what each fault, condition and edit does.
 
 **2. Harm always costs points.**
-- *Proved:* Harming a correct value lowers the cleaner's points for a night by at least 3, and doesn't lower the spoiler's, beside an outcome that keeps it, has every other cell at least as right, and clears the same number of duplicates. A duplicate earns its point exactly when it's gone and its parcel isn't, so deleting a parcel, or merging it into another, earns none. The week's points are the plain sum of its nights, even those below zero, and after seven the higher total wins. The records that are sent have those points, each night's totals and that winner.
-- *Only tested:* The JSON that's made from those records, and a report's counts by column.
+- *Proved:* All else being equal, damaging a correct cell costs the cleaner at least 3 points, and costs the spoiler none. A step that also rescues cells or removes duplicates can still gain overall.
+- *Proved:* A duplicate earns the cleaner its point exactly when it's gone and its parcel isn't. The week's points are the sum of its nights, even those below zero, and after seven the higher total wins. Players are shown those points, each night's totals and that winner.
+- *Only tested:* The counts that a report shows for each column.
 
 **3. Every fault leaves a trace, within the budget.**
-- *Proved:* Faults are accepted exactly when the spoiler sends them at the right time, they suit their columns, they cost at most 200, and each leaves a trace. The claims have their own copy of the prices and the columns' rules. The sample that the cleaner is then given shows each fault, by an extra row or by a cell that breaks its rule and wouldn't without that fault. No other move lets unfair faults in.
-- *Only tested:* What a parcel would look like without one fault, which the claims take from the code. That a new version of the program draws the same rows for a stored match, by fingerprints of one match and of each kind of fault.
+- *Proved:* Faults are accepted exactly when the spoiler sends them at the right time, they suit their columns, they cost at most 200, and each leaves a trace. No other move lets unfair faults in. The cleaner's sample shows each fault, by an extra row or by a cell that breaks its rule and wouldn't without that fault.
+- *Only tested:* Working out what a parcel would look like without one of the faults.
 
 **4. Secrets are kept.**
-- *Proved:* A match's two seeds are separate random draws, made for that match. Until a night is due, the hidden seed makes no difference to the match as it's shown, its sample, its reports so far, or the answer to a move, including a refusal. Between nights and before the seventh, the same goes for the steps, including those of past nights, to anyone but the cleaner, and for the faults, to anyone but the spoiler. The faults do show in the sample's rows, and all three show in a played night's report and debrief, as they're meant to. A debrief goes only to a player, and has their opponent's list only after the seventh night. The mistakes go only to a player, and only then. Looking up a match gives an outsider the same answer as if it weren't there.
-- *Only tested:* That the routes call those functions with the real caller and send nothing more, and listing, challenging, previewing and withdrawing. For those, the whole server runs in two worlds that differ in the hidden seed, the faults, the steps, whether there are any steps, or whether a match exists, and the replies are compared. That your own list in a debrief is the same whichever of your opponent's moves made those rows, and however many.
-- *Not checked:* How long a reply takes, and how much a player can work out from the counts in reports and debriefs. A debrief does take longer when the steps are more work.
+- *Proved:* Each match's sample and hidden rows come from two separate random draws. Looking up a match gives an outsider the same answer as if it weren't there.
+- *Proved:* Until the match is over, the hidden rows and your opponent's moves make no difference to the match as you're shown it, or to the answer to your move, even a refusal. They only show where they're meant to: in the points, reports and debriefs of nights that have come, and for the faults, in the sample.
+- *Proved:* Only a player gets a debrief or the mistakes. They get their opponent's list, and the mistakes, only after the seventh night.
+- *Only tested:* That listing, challenging, previewing and withdrawing give nothing away. That your own list in a debrief is the same whichever of your opponent's moves made those rows, and however many.
+- *Not checked:* What a player can work out from the counts in reports and debriefs, or from how long a reply takes. A debrief does take longer when the steps are more work.
 
 **5. Each night is scored once.**
-- *Proved, for every route and job:* Nights are 24 hours apart, from one that's 12 to 36 hours after the faults. None is played early, skipped or repeated. Steps can't change while a night is due. Seeds, faults and reports never change.
-- *Proved, for every move:* A night that it plays is scored with the steps that were already in.
-- *Only tested:* That nights fall at midnight, and that the job wakes for them, despite races, crashes and disk faults.
+- *Proved:* The first night is 12 to 36 hours after the faults, and the rest are 24 hours apart. None is played early, skipped or repeated. Each is scored with the steps that were already in, and those can't change while a night is due. A match's faults and reports never change.
+- *Only tested:* That nights fall at midnight, and that the server does play them when they come, despite races, crashes and disk faults.
 
 **6. Players take turns, and make their own moves.**
-- *Proved, for every route and job:* A match starts as a challenge by its challenger, to someone else. Only the opponent accepts it, only the spoiler plays faults, only the cleaner changes steps, and only its players withdraw it, before it has begun. Given a pair's last match, the next comes after it's over, and has the other spoiler.
-- *Proved:* Once a player has left, looking up a match of theirs that hasn't begun finds nothing.
-- *Only tested:* Finding that last match, against a plain list. Signing in. That each route accepts a valid request, and saves what was sent.
+- *Proved:* A match starts as a challenge by its challenger, to someone else. Only the opponent accepts it, only the spoiler plays faults, and only the cleaner changes steps. Only its players withdraw it, and only before the faults are in. If a player leaves before then, looking it up finds nothing.
+- *Proved:* Given a pair's last match, the next comes after it's over, and has the other spoiler.
+- *Only tested:* Finding that last match, and finding an opponent by name.
 
 **7. A night's explanation adds up to its report.**
-- *Proved:* The steps' counts and points add up to the stored report's, and so do the faults'. Each entry's points follow from its own counts. In every column, the mistakes have as many cells damaged and left wrong as the report, and no row is listed twice. A page has as many of them as fit, in order, and its `next` names the one after. Which copies count as removed follows the rule above. The step that's found for a cell or a copy is the last one that changed how it's judged.
-- *Only tested:* Which fault is found, that each count and each wrong cell goes to the move that was found, and a mistake's texts, against a plain model. A fault's price, the JSON, and following `next` through all the pages. That the largest night is explained within a second.
+- *Proved:* The steps' counts and points add up to the report's, and so do the faults'. Each entry's points follow from its own counts. In every column, the mistakes have as many cells damaged and left wrong as the report, and no row is listed twice. A page has as many of them as fit, in order.
+- *Proved:* The answers to "Which step?" and "Which copy?" are as described above.
+- *Only tested:* The answer to "Which fault?", and that each count and wrong cell is then listed under the right step or fault. A mistake's texts, the price that a debrief shows, and following `next` through all the pages. That the largest night is explained within a second.
 
 **8. A night is explained with its own steps, and that never changes.**
-- *Proved:* Each new night keeps the steps that it was scored with, no route or job changes them, and its debrief lists just those. Whatever happens in the match afterward, a list that you've been given stays the same, and so do the mistakes.
-- *Only tested:* That they outlast a restart, and that nights from an older version have no debrief. An explanation is worked out again on each read, so a new version of the program could change it. A fingerprint of one night, with every condition and repair, tests that it doesn't.
+- *Proved:* Each new night keeps the steps that it was scored with, and its debrief lists just those. Whatever happens in the match afterward, a list that you've been given stays the same, and so do the mistakes.
+- *Only tested:* That they outlast a restart, and that nights from before steps were kept have no debrief.
 
 **9. Your `waiting_for=you` list has just the matches that wait for you.**
-- *Proved:* A match's record says "you" or "opponent" exactly as "Whose move" describes, and neither once a player's leaving has withdrawn it. If it says "you", and no night is due, the match accepts a valid move of yours. If it says "opponent", it says "you" to them. A night is only played with no steps if the match was saying "you" to its cleaner.
-- *Only tested:* That the list finds every such match, against a plain list. That the routes ask as the real caller, and the JSON.
+- *Proved:* A match says "you" or "opponent" exactly as "Whose move" describes, and neither once a player's leaving has withdrawn it. If it says "opponent" to you, it says "you" to them. If it says "you", and no night is due, it accepts a valid move of yours.
+- *Proved:* A night is only played with no steps if the match stood at "you" for its cleaner. They may not have been able to see that, since nights go on while the server is down.
+- *Only tested:* That the list finds every match that waits for you.
 
 **10. The filter and the field agree.**
-- *Checked on every call:* A filtered list tests each match's field before it lists it, and is proved to have no match with another value.
+- *Checked on every call:* A filtered list looks at each match's field before it lists it, so it never has a match with another value.
 - *Only tested:* That it leaves out none with that value, including after a restart.
 
 **11. Moving while you page skips and repeats nothing.**
 - *Only tested:* Accepting and declining between pages, and moves by several players that race with the reads.
 
-The rules in `State.rules`, which are most of 5 and 6, are also checked at every change to the data.
+Most of 5 and 6 is proved for every route and job, and is also checked at every change to the data, by `State.rules`.
