@@ -1,5 +1,7 @@
 // These tests run the real server on a simulated network, disk and clock.
+import codec
 import json { Json }
+import sha256
 import tasks
 import server/access_test { Customer }
 import server/request_search
@@ -10,6 +12,16 @@ import server/scenarios {
 import server/two_worlds
 
 fn with_server(scenario: fn()) { scenarios.run(main, scenario) }
+
+// Starts the server on 3 March at 10:00, on a store that an older version wrote.
+fn with_upgraded_server(store: [(Str, [u8])], scenario: fn()) {
+  scenarios.run(main, autostart: false, () => {
+    for (name, contents) in store { scenarios.write_file("data/{name}", contents) }
+    move_clock(day * 2 + 1h)
+    start([])
+    scenario()
+  })
+}
 
 fn sign_up(name: Str) -> TestClient {
   as_user(name).with_login(anonymous().post("/join", "name={name}&password={name}+password", :form))
@@ -494,10 +506,7 @@ test "a deleted row's mistakes have no cleaned row, and every cell wrong" with s
 const old_store: [(Str, [u8])] = embed "old_store/"
 
 test "nights from before steps were kept have no debrief, and later ones do" with scenarios {
-  scenarios.run(main, autostart: false, () => {
-    for (name, contents) in old_store { scenarios.write_file("data/{name}", contents) }
-    move_clock(day * 2 + 1h)
-    start([])
+  with_upgraded_server(old_store, () => {
     (ann, bo) = (log_in("ann"), log_in("bo"))
     path = "/matches/{ann.get("/matches").text_at("matches.0.id")}"
     for (days, phase) in [(1, "cleaning"), (4, "finished")] {
@@ -520,6 +529,30 @@ test "nights from before steps were kept have no debrief, and later ones do" wit
 
     expect ann.get("{path}/nights/3/mistakes").int_at("rows.size") == 0
     expect sign_up("cy").get("{path}/nights/1/debrief").status() == 404
+  })
+}
+
+// A store that was written while two shifts could strike one parcel, by a scene that ended on
+// 3 March. Ann shifted the price twice, at 90% of post, and Bo shifts it back. They've had two
+// nights. A third member is named bob@example.com.
+const two_shifts_store: [(Str, [u8])] = embed "two_shifts_store/"
+
+// The expected values are what the version that wrote the store answered.
+test "two shifts that were already in play carry on as before" with scenarios {
+  with_upgraded_server(two_shifts_store, () => {
+    (ann, bo) = (log_in("ann"), log_in("bo"))
+    path = "/matches/{ann.get("/matches").text_at("matches.0.id")}"
+    fingerprints = ["sample", "nights", "nights/1/debrief", "nights/2/debrief"].map(part => {
+      bodies = ann.get("{path}/{part}").body + bo.get("{path}/{part}").body
+      copy codec.hex(sha256.sha256(bodies))[..16]
+    })
+
+    expect fingerprints
+      == ["70525876806f2ce3", "4525d08c93a01383", "69583728ac74f497", "61f89efef8cd3ea9"]
+
+    skip_ahead(day * 5)
+    expect reports(ann, path).map(night => (night[0], night[1]))
+      == [(50, 162), (54, 192), (38, 165), (45, 179), (52, 154), (61, 155), (76, 154)]
   })
 }
 
@@ -830,10 +863,7 @@ test "a match that has begun still waits for its cleaner after the spoiler leave
 }
 
 test "a match that an older version stored says whose move it is" with scenarios {
-  scenarios.run(main, autostart: false, () => {
-    for (name, contents) in old_store { scenarios.write_file("data/{name}", contents) }
-    move_clock(day * 2 + 1h)
-    start([])
+  with_upgraded_server(old_store, () => {
     bo = log_in("bo")
     path = "/matches/{bo.get("/matches").text_at("matches.0.id")}"
     expect waiting_at(bo, path) == "null"

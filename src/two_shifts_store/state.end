@@ -1,0 +1,2 @@
+
+1057466752 11015 26 2 4853
