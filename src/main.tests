@@ -160,6 +160,28 @@ test "unfair faults are refused with a reason, and the spoiler may try again" wi
   })
 }
 
+fn fault_list(faults: [Str]) -> Text { "\{\"faults\":[{faults.join(",")}]}" }
+
+test "two shifts that could strike one parcel are refused" with scenarios {
+  post = `{"kind":"shifted_columns","column":"price_usd","percent":90,"carrier":"post"}`
+  leeds = `{"kind":"shifted_columns","column":"customer","percent":10,"depot":"leeds"}`
+  space = `{"kind":"stray_space","column":"price_usd","percent":10}`
+  whole = `{"kind":"shifted_columns","column":"price_usd","percent":100}`
+  with_server(() => {
+    (ann, bo) = (sign_up("ann"), sign_up("bo"))
+    path = arrange(ann, bo, "bo")
+    twice = ann.post("{path}/faults", fault_list([post, post]))
+    expect refusal(twice) == "422 shifted_twice"
+    expect twice.text_at("message") == "faults[1] could shift the same parcel as an earlier fault"
+    expect ann.get(path).text_at("phase") == "spoiling"
+
+    apart = ann.post("{path}/faults", fault_list([leeds, space, post.replace("90", "10")]))
+    expect refusal(apart) == "422 shifted_twice"
+    expect apart.text_at("message").starts_with("faults[2] ")
+    expect refusal(ann.post("{path}/faults", fault_list([whole, whole]))) == "422 over_budget"
+  })
+}
+
 fn rows_of(reply: Reply) -> List<List<Text>> {
   json.decode<List<List<Text>>>(reply.json_at("rows"))
 }
