@@ -73,6 +73,21 @@ fn Fault.strikes(self, clean: Row, roll: Int) -> Bool {
   roll < @percent
 }
 
+// A shift pushes the last cell off a row. The first time that's the note, and after that it's a
+// value which no step can bring back.
+pub spec fn spares_values(original: Original, faults: Faults) -> Bool {
+  every later in 0..faults.size {
+    faults[later].column is not :note and every earlier in 0..later {
+      not (is_shifted_by(original, faults, earlier) and is_shifted_by(original, faults, later))
+    }
+  }
+}
+
+spec fn is_shifted_by(original: Original, faults: Faults, place: Int) -> Bool {
+  faults[place].kind is :shifted_columns
+    and faults[place].strikes(original.clean, original.rolls[place])
+}
+
 // What the faults make of one parcel.
 pub data Spoiled { row: Row, copies: List<Row> }
 
@@ -80,8 +95,18 @@ pub data Spoiled { row: Row, copies: List<Row> }
 pub fn spoil(original: Original, faults: Faults, left_out: Int? = none) -> Spoiled {
   claim if faults.is_empty() { result.row == original.clean and result.copies.is_empty() }
 
+  // What a shift pushes off the row is the parcel's own note.
+  claim before shift_right(shifted, _) {
+    if spares_values(original, faults) { shifted.get(:note) == original.clean.get(:note) }
+  }
+
   var row = original.clean, copy_typos = List<Column>()
   for place, fault in faults {
+    invariant if spares_values(original, faults) {
+      row.get(:note) == original.clean.get(:note)
+        or any earlier in 0..place { is_shifted_by(original, faults, earlier) }
+    }
+
     if left_out == some(place) or not fault.strikes(original.clean, original.rolls[place]) {
       continue
     }
@@ -118,6 +143,11 @@ fn pounds(kg: Amount) -> Amount {
 }
 
 fn shift_right(edit row: Row, from: Column) {
+  // Every cell but the last is still in the row.
+  claim every at in 0..8 {
+    row.cells[if at < Int(from) { at } else { at + 1 }] == (old row).cells[at]
+  }
+
   for at in reverse Int(from) + 1..column_count { row.cells.swap(at - 1, at) }
   row.set(from, "")
 }

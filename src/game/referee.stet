@@ -55,6 +55,11 @@ pub fn leaves_trace(sample: [Original], wanted: Faults, place: Int) -> Bool {
 pub fn objection(sample: [Original], wanted: Faults) -> Objection? {
   claim (result is none) == is_fair(sample, wanted)
 
+  // This is about any parcel at all, since the hidden ones aren't in the sample.
+  claim if result is none {
+    every parcel: Original { faults.spares_values(parcel, wanted) }
+  }
+
   if wanted.is_empty() { return :no_faults }
   if wanted.find_where(fault => not fits(fault.kind, fault.column)) is some(place) {
     return :wrong_column(place)

@@ -63,3 +63,28 @@ test "each accepted fault changes the sample, which then isn't clean" (seed: Int
     expect dirty_table(sample, wanted) != dirty_table(sample, [])
   }
 }
+
+// Turns each fault that doesn't suit its column into a shift, and makes them all affordable.
+fn mostly_shifts(drawn: Faults) -> Faults {
+  drawn.map(it => Fault {
+    ..it,
+    kind: if fits(it.kind, it.column) { it.kind } else { :shifted_columns },
+    percent: 1,
+  })
+}
+
+// No fault blanks a value in place, so one that's missing has been pushed off the row. These
+// parcels have no notes, and are struck whenever they can be.
+test "accepted faults push nothing but the note off a row" (seed: Int, drawn: Faults) {
+  unlucky = draw_originals(seed, 0, 40)
+    .map(it => Original { clean: changed(it.clean, :note, ""), rolls: [0; max_faults] })
+
+  var wanted: Faults = []
+  for next in mostly_shifts(drawn) {
+    if objection(unlucky, wanted + [next]) is none { wanted = wanted + [next] }
+  }
+
+  for dirty in dirty_table(unlucky, wanted) {
+    expect dirty.row.cells.count(cell => not cell.is_blank()) == 8
+  }
+}
