@@ -15,6 +15,7 @@
 9. A match that's waiting for my move is always in my `waiting_for=you` list, and no other is.
 10. The `waiting_for` filter and the field always agree.
 11. If I make my moves as I page through that list, no match that's still waiting for me is skipped or repeated.
+12. No faults that are accepted can push anything but the note off a row.
 
 ## Other rules
 - Two players have one match at a time. In their first, the challenger spoils. A withdrawn match isn't a turn.
@@ -22,6 +23,7 @@
 - A challenger can't be blocked. A member can decline, and may be challenged again at once.
 - Nothing expires before the faults are in, since either player can withdraw. The spoiler has no deadline, and nobody is notified of a move.
 - A fault that only touches cells which another fault has already made look wrong leaves no trace. So `shouting` and `stray_space` on every customer are refused together.
+- Two shifts that were accepted before rule 12 stay in play, even if they strike the same parcels.
 - A step that harms some cells still gains overall if it rescues over three times as many, and a wrong cell counts again in each copy of its row.
 - The prices aren't meant to even the odds: a cleaner who finds every fault wins comfortably. There is no league table.
 - A night with no steps in is scored on the untouched table.

@@ -66,6 +66,8 @@ A refusal looks like `{"error":"no_trace","message":"faults[0] leaves no trace i
 
 **Spoiling.** Play 1 to 8 faults, for at most 200 points. Each has a `kind`, a `column` and the `percent` of parcels that it strikes, and may keep to one `depot`, one `carrier` or both. Its price is its kind's rate times its percent, divided by 4 for a depot and by 3 for a carrier, and rounded up. Each fault has to leave a trace in the sample: an extra row, or a cell that breaks its column's rule and wouldn't without that fault.
 
+Two `shifted_columns` faults have to name two different depots or two different carriers, so that no parcel can be struck by both. Otherwise the list gets 422 `shifted_twice`, whatever their columns and percents, and whatever the sample holds. One shift still loses the note. A list is checked for `wrong_column`, `over_budget`, `shifted_twice` and `no_trace`, in that order, and the message names the first fault that's to blame.
+
 **Cleaning.** Submit up to 20 steps, which run in order. Each makes its `repair` on the rows that meet all of its `when` conditions and none of its `unless`, with up to 4 of each. A text in a step has at most 100 bytes, and a repair that would make a cell longer than that keeps the first 100.
 
 **Scoring.** Nights are at midnight UTC, from the first that's over 12 hours after the faults went in. Each cell of each hidden row is compared, as text, with its clean original. A merge keeps the first row, and the others are gone, and are judged by that one. A deleted row is judged by the first row of the same parcel that's left, and if there's none, all of its cells are wrong.
@@ -90,7 +92,7 @@ On both routes, a night that hasn't been played gets 404, and one from before st
 
 ## What's proved, and what isn't
 
-These follow the eleven rules in NOTES.md. A proof covers every input, but all of them stop at the same places:
+These follow the twelve rules in NOTES.md. A proof covers every input, but all of them stop at the same places:
 - They're about the answers that are given, and don't rule out a crash or a hang. They trust the libraries, such as the store and the readers of dates and numbers.
 - The way in and out is only tested: signing in, and that each route accepts a valid request, acts as the real caller, saves what was sent, and sends the proved answer as JSON with nothing added.
 - They're about one version of the program. Samples and explanations are worked out again on each read, so an upgrade could change them, or leave an explanation at odds with its report. That it doesn't is only tested, on saved examples with each kind of fault, condition and repair.
@@ -106,7 +108,7 @@ These follow the eleven rules in NOTES.md. A proof covers every input, but all o
 - *Only tested:* The counts that a report shows for each column.
 
 **3. Every fault leaves a trace, within the budget.**
-- *Proved:* Faults are accepted exactly when the spoiler sends them at the right time, they suit their columns, they cost at most 200, and each leaves a trace. No other move lets unfair faults in. The cleaner's sample shows each fault, by an extra row or by a cell that breaks its rule and wouldn't without that fault.
+- *Proved:* Faults are accepted exactly when the spoiler sends them at the right time, they suit their columns, they cost at most 200, no two shifts could meet, and each leaves a trace. No other move lets unfair faults in. The cleaner's sample shows each fault, by an extra row or by a cell that breaks its rule and wouldn't without that fault.
 - *Only tested:* Working out what a parcel would look like without one of the faults.
 
 **4. Secrets are kept.**
@@ -145,5 +147,9 @@ These follow the eleven rules in NOTES.md. A proof covers every input, but all o
 
 **11. Moving while you page skips and repeats nothing.**
 - *Only tested:* Accepting and declining between pages, and moves by several players that race with the reads.
+
+**12. Nothing but the note is pushed off a row.**
+- *Proved:* Faults that are accepted shift no parcel twice, whether it's in the sample or hidden. The one cell that a shift then drops is the parcel's own note.
+- *Only tested:* That no other kind of fault blanks a value, and that matches from before this rule play out as they did.
 
 Most of 5 and 6 is proved for every route and job, and is also checked at every change to the data, by `State.rules`.

@@ -54,6 +54,11 @@ fn explained_objection(objection: Objection) -> error.Error {
       error.new(422, "faults[{place}] doesn't suit that column", code: "wrong_column")
     :over_budget(cost) =>
       error.new(422, "the faults cost {cost}, and the budget is {budget}", code: "over_budget")
+    :shifted_twice(place) => error.new(
+      422,
+      "faults[{place}] could shift the same parcel as an earlier fault",
+      code: "shifted_twice",
+    )
     :no_trace(place) =>
       error.new(422, "faults[{place}] leaves no trace in the sample", code: "no_trace")
   }

@@ -297,6 +297,32 @@ test "each night scores the steps that were in at midnight" with scenarios {
   })
 }
 
+test "shifts that can't meet are accepted, and undoing them wins" with scenarios {
+  (one, other) = each(
+    (`"carrier":"post"`, `"carrier":"courier"`),
+    (`"depot":"leeds"`, `"depot":"porto"`),
+    (`"depot":"leeds","carrier":"post"`, `"depot":"porto","carrier":"post"`),
+  )
+  shift = `{"kind":"shifted_columns","column":"price_usd","percent":100,ONLY}`
+  shift_back = `{"when":[{"test":"is_number","column":"note"}],"repair":{"do":"shift_left","column":"price_usd"}}`
+  with_server(() => {
+    (ann, bo) = (sign_up("ann"), sign_up("bo"))
+    Random.below.answer_next(1)  // This sample has a post parcel from each depot.
+    path = arrange(ann, bo, "bo")
+    shifts = fault_list([shift.replace("ONLY", one), shift.replace("ONLY", other)])
+    expect ann.post("{path}/faults", shifts).status() == 200
+    expect bo.put("{path}/steps", step_list([shift_back])).status() == 200
+    skip_ahead(day * 7)
+    expect bo.get(path).text_at("winner") == "cleaner"
+    nights = bo.get("{path}/nights")
+    for i in 0..7 {
+      expect nights.int_at("nights.{i}.cells.damaged") == 0
+      expect nights.int_at("nights.{i}.cells.left_wrong")
+        == nights.int_at("nights.{i}.columns.note.left_wrong")
+    }
+  })
+}
+
 test "each match has its own sample and its own hidden rows" with scenarios {
   with_server(() => {
     ann = sign_up("ann")

@@ -5,7 +5,12 @@ import ./parcels { Carrier, Column, Depot, keeps_rule }
 pub const budget = 200
 
 // A number is the position of the first fault that's to blame, from 0.
-pub type Objection = no_faults | wrong_column(Int) | over_budget(cost: Int) | no_trace(Int)
+pub type Objection =
+  | no_faults
+  | wrong_column(Int)
+  | over_budget(cost: Int)
+  | shifted_twice(Int)
+  | no_trace(Int)
 
 // The kind's rate for each percent of the whole table that the fault is expected to strike,
 // rounded up.
@@ -22,6 +27,18 @@ pub fn cost(wanted: Faults) -> Int {
   claim result == wanted.sum(fault => listed_price(fault))
 
   wanted.sum(fault => price(fault))
+}
+
+// This goes by the faults alone, since a hidden parcel may be struck by both where none in the
+// sample is.
+fn could_shift_twice(one: Fault, other: Fault) -> Bool {
+  depots_differ = one.depot is not none and other.depot is not none and one.depot != other.depot
+  carriers_differ =
+    one.carrier is not none and other.carrier is not none and one.carrier != other.carrier
+  one.kind is :shifted_columns
+    and other.kind is :shifted_columns
+    and not depots_differ
+    and not carriers_differ
 }
 
 // Whether the first version of a parcel shows something wrong that the second doesn't.
@@ -66,6 +83,12 @@ pub fn objection(sample: [Original], wanted: Faults) -> Objection? {
   }
 
   if cost(wanted) > budget { return :over_budget(cost(wanted)) }
+  for place, fault in wanted {
+    if wanted[..place].any(earlier => could_shift_twice(earlier, fault)) {
+      return :shifted_twice(place)
+    }
+  }
+
   for place in 0..wanted.size {
     if not leaves_trace(sample, wanted, place) { return :no_trace(place) }
   }
@@ -79,7 +102,17 @@ pub spec fn is_fair(sample: [Original], wanted: Faults) -> Bool {
   wanted.size >= 1
     and wanted.sum(fault => listed_price(fault)) <= 200
     and every fault in wanted { suits_its_column(fault) }
+    and every later in 0..wanted.size {
+      every earlier in 0..later { not shift_the_same_parcels(wanted[earlier], wanted[later]) }
+    }
     and every place in 0..wanted.size { is_visible(sample, wanted, place) }
+}
+
+spec fn shift_the_same_parcels(one: Fault, other: Fault) -> Bool {
+  one.kind is :shifted_columns
+    and other.kind is :shifted_columns
+    and (one.depot is none or other.depot is none or one.depot == other.depot)
+    and (one.carrier is none or other.carrier is none or one.carrier == other.carrier)
 }
 
 spec fn listed_price(fault: Fault) -> Int {

@@ -28,6 +28,38 @@ test "there has to be a fault, and each has to suit its column" {
   expect judged([fault(:typo, :depot), fault(:typo, :customer)]) == :wrong_column(1)
 }
 
+test "two shifts have to name different depots or different carriers" {
+  depots: List<Depot?> = [none, :leeds, :porto]
+  carriers: List<Carrier?> = [none, :post, :courier]
+  one = Fault {
+    ..fault(:shifted_columns, :customer, 1),
+    depot: each(depots),
+    carrier: each(carriers),
+  }
+
+  other = Fault {
+    ..fault(:shifted_columns, :price_usd, 9),
+    depot: each(depots),
+    carrier: each(carriers),
+  }
+
+  could_meet = draw_originals(1, 0, 100).any(it => {
+    unlucky = Original { ..it, rolls: [0; max_faults] }
+    spoil(unlucky, [one]).row != it.clean and spoil(unlucky, [other]).row != it.clean
+  })
+
+  // Neither leaves a trace in an empty sample.
+  expect objection([], [one, other]) == if could_meet { :shifted_twice(1) } else { :no_trace(0) }
+}
+
+test "the first shift that could meet an earlier one is blamed, once columns and cost are right" {
+  shift = fault(:shifted_columns, :ordered, 10)
+  (leeds, porto) = (Fault { ..shift, depot: :leeds }, Fault { ..shift, depot: :porto })
+  expect judged([leeds, porto, porto, leeds]) == :shifted_twice(2)
+  expect judged([shift, shift, fault(:typo, :id)]) == :wrong_column(2)
+  expect judged([shift, shift, fault(:in_grams, :weight_kg, 100)]) == :over_budget(260)
+}
+
 test "a fault that misses the sample is refused" {
   expect judged([fault(:near_duplicate, :id)], roll: 49) is none
   expect judged([fault(:near_duplicate, :id)], roll: 50) == :no_trace(0)
