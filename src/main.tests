@@ -55,6 +55,22 @@ test "a challenge needs another player, and survives a crash" with scenarios {
   })
 }
 
+test "any name that logs a member in can be challenged" with scenarios {
+  with_server(() => {
+    ann = sign_up("ann")
+    for name in ["cy@", "@cy", "cy@home", "Cy.Smith@Example.com", "a@b@c", "José", "李雷", "a b"] {
+      _ = sign_up(name)
+      for typed in [copy name, name.upper_ascii(), " {name} "] {
+        login = json.object().put("name", typed).put("password", "{name} password").finish()
+        expect anonymous().post("/login", login).status() == 200
+        made = challenge(ann, typed)
+        expect made.text_at("cleaner") == name
+        expect ann.delete("/matches/{made.text_at("id")}").status() == 204
+      }
+    }
+  })
+}
+
 test "two players who challenge each other at once get one match" with scenarios {
   with_server(() => {
     players = [(sign_up("ann"), "bo"), (sign_up("bo"), "ann")]
@@ -601,6 +617,20 @@ test "two shifts that were already in play carry on as before" with scenarios {
     skip_ahead(day * 5)
     expect reports(ann, path).map(night => (night[0], night[1]))
       == [(50, 162), (54, 192), (38, 165), (45, 179), (52, 154), (61, 155), (76, 154)]
+  })
+}
+
+test "a member named by an email address can be challenged, whenever they joined" with scenarios {
+  with_upgraded_server(two_shifts_store, () => {
+    (ann, bob, _) = (log_in("ann"), log_in("bob@example.com"), sign_up("cy@home"))
+    made = challenge(ann, "BOB@example.com")
+    expect made.status() == 201
+    path = "/matches/{made.text_at("id")}"
+    expect waiting_at(bob, path) == "you" and bob.post("{path}/accept", "").status() == 200
+
+    expect challenge(bob, "cy@home").status() == 201
+    expect refusal(challenge(bob, "bob@example.com")) == "422 own_name"
+    expect refusal(challenge(bob, "nobody@example.com")) == "422 unknown_opponent"
   })
 }
 
