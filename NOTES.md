@@ -16,6 +16,7 @@
 10. The `waiting_for` filter and the field always agree.
 11. If I make my moves as I page through that list, no match that's still waiting for me is skipped or repeated.
 12. No faults that are accepted can push anything but the note off a row.
+13. I can challenge any other member by the name that they log in with.
 
 ## Other rules
 - Two players have one match at a time. In their first, the challenger spoils. A withdrawn match isn't a turn.

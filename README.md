@@ -62,6 +62,8 @@ A refusal looks like `{"error":"no_trace","message":"faults[0] leaves no trace i
 
 ## The rules
 
+**Names.** You can challenge any other member by the name that they log in with, without regard to case. The service sends no mail, so an email address is a name like any other. A name is no proof of who holds it: anyone may join under an address that isn't theirs.
+
 **Whose move.** Every reply that shows a match has `waiting_for`, which is `"you"`, `"opponent"` or null. A match waits for the player who was challenged while it's invited, for the spoiler while it's spoiling, and for the cleaner while it's cleaning with no steps in, or an empty list. Only the cleaner is told that last one. The spoiler gets null all week, since whether there are any steps is a secret.
 
 **Spoiling.** Play 1 to 8 faults, for at most 200 points. Each has a `kind`, a `column` and the `percent` of parcels that it strikes, and may keep to one `depot`, one `carrier` or both. Its price is its kind's rate times its percent, divided by 4 for a depot and by 3 for a carrier, and rounded up. Each fault has to leave a trace in the sample: an extra row, or a cell that breaks its column's rule and wouldn't without that fault.
@@ -92,7 +94,7 @@ On both routes, a night that hasn't been played gets 404, and one from before st
 
 ## What's proved, and what isn't
 
-These follow the twelve rules in NOTES.md. A proof covers every input, but all of them stop at the same places:
+These follow the thirteen rules in NOTES.md. A proof covers every input, but all of them stop at the same places:
 - They're about the answers that are given, and don't rule out a crash or a hang. They trust the libraries, such as the store and the readers of dates and numbers.
 - The way in and out is only tested: signing in, and that each route accepts a valid request, acts as the real caller, saves what was sent, and sends the proved answer as JSON with nothing added.
 - They're about one version of the program. Samples and explanations are worked out again on each read, so an upgrade could change them, or leave an explanation at odds with its report. That it doesn't is only tested, on saved examples with each kind of fault, condition and repair.
@@ -125,7 +127,7 @@ These follow the twelve rules in NOTES.md. A proof covers every input, but all o
 **6. Players take turns, and make their own moves.**
 - *Proved:* A match starts as a challenge by its challenger, to someone else. Only the opponent accepts it, only the spoiler plays faults, and only the cleaner changes steps. Only its players withdraw it, and only before the faults are in. If a player leaves before then, looking it up finds nothing.
 - *Proved:* Given a pair's last match, the next comes after it's over, and has the other spoiler.
-- *Only tested:* Finding that last match, and finding an opponent by name.
+- *Only tested:* Finding that last match.
 
 **7. A night's explanation adds up to its report.**
 - *Proved:* The steps' counts and points add up to the report's, and so do the faults'. Each entry's points follow from its own counts. In every column, the mistakes have as many cells damaged and left wrong as the report, and no row is listed twice. A page has as many of them as fit, in order.
@@ -151,5 +153,8 @@ These follow the twelve rules in NOTES.md. A proof covers every input, but all o
 **12. Nothing but the note is pushed off a row.**
 - *Proved:* Faults that are accepted shift no parcel twice, whether it's in the sample or hidden. The one cell that a shift then drops is the parcel's own note.
 - *Only tested:* That no other kind of fault blanks a value, and that matches from before this rule play out as they did.
+
+**13. Any other member can be challenged.**
+- *Only tested:* That a name which logs a member in also finds them as an opponent, including an email address, and a member who joined before an upgrade.
 
 Most of 5 and 6 is proved for every route and job, and is also checked at every change to the data, by `State.rules`.

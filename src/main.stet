@@ -17,8 +17,8 @@ import ./rulebook
 import ./secrets
 import ./state { database }
 
-// Only a challenge makes a match, so its claim about seeds covers them all.
-claim never uses duel.Match.new except [matches.challenge]
+// Only `next_match` makes a match, so its claim about seeds covers them all.
+claim never uses duel.Match.new except [matches.next_match]
 
 fn add_routes(edit router: http.Router<Text>) {
   accounts.add_routes(edit router)

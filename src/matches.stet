@@ -5,7 +5,7 @@ import server/http { Created, Reply, Request, Response, SignedIn }
 import server/verbs { Verbs }
 import ./access
 import ./duel { Match, Refusal, WaitingFor }
-import ./state { database }
+import ./state { State, database }
 import ./views { MatchView }
 
 pub fn add_routes(edit router: http.Router<Text>) {
@@ -22,33 +22,43 @@ data Challenge is Json { opponent: Text }
 
 fn challenge(caller: SignedIn<Text>, request: Request, wanted: Challenge) -> Response {
   database.write(request, caller, (state, tx) => {
-    // A match's seeds are drawn for it alone.
-    claim before Match.new(_, _, _, given) { last duel.draw_seeds returned given }
-
-    opponent = tx.members.by_name(wanted.opponent)
+    // No mail is sent, so no address is ever confirmed, and `by_name` would find none of them.
+    opponent = tx.members.any_by_name(wanted.opponent)
       else fail error.new(422, "nobody has that name", code: "unknown_opponent")
 
-    if opponent.id == tx.user_id {
-      fail error.new(422, "you can't play against yourself", code: "own_name")
-    }
-
-    previous = state.latest_match_between(tx.user_id, opponent.id)
-    if previous is some(last) and last.phase() is not :finished {
-      fail error.conflict("you two already have a match that isn't over", code: "match_open")
-    }
-
-    if state.matches.count_by(it => it.open_challenge, tx.user_id) >= max_open_challenges {
-      fail error.conflict(
-        "{max_open_challenges} of your challenges are still open",
-        code: "too_many_challenges",
-      )
-    }
-
-    seeds = duel.draw_seeds()
-    (id, game) = (tx.new_id(), Match(tx.user_id, opponent.id, previous, seeds))
+    game = next_match(state, tx.user_id, opponent.id)
+    id = tx.new_id()
     state.matches.insert(id, game)
     Created(views.match_view(id, game, tx.user_id, tx.members)).respond()
   })
+}
+
+fn next_match(state: State, challenger: Str, opponent: Str) -> Match {
+  // A match's seeds are drawn for it alone.
+  claim before Match.new(_, _, _, given) { last duel.draw_seeds returned given }
+
+  // The proof that players take turns, in `State.rules`, needs this.
+  claim if succeeds and state.latest_match_between(result.spoiler, result.cleaner) is some(last) {
+    last.phase() is :finished and last.spoiler != result.spoiler
+  }
+
+  if opponent == challenger {
+    fail error.new(422, "you can't play against yourself", code: "own_name")
+  }
+
+  previous = state.latest_match_between(challenger, opponent)
+  if previous is some(last) and last.phase() is not :finished {
+    fail error.conflict("you two already have a match that isn't over", code: "match_open")
+  }
+
+  if state.matches.count_by(it => it.open_challenge, challenger) >= max_open_challenges {
+    fail error.conflict(
+      "{max_open_challenges} of your challenges are still open",
+      code: "too_many_challenges",
+    )
+  }
+
+  Match(challenger, opponent, previous, duel.draw_seeds())
 }
 
 pub type PageSize = Int where 1 <= it <= 200
