@@ -15,6 +15,11 @@ fn in_grams(percent: Int = 100) -> Match {
   game
 }
 
+// Plays the nights up to `end` as a server that's never down does.
+fn Match.run_until(edit self, end: Moment) {
+  while @next_night is some(at) and at <= end { @play_due_nights(at) }
+}
+
 fn to_kilograms() -> Steps {
   [Step { repair: :divide(Division { column: :weight_kg, by: 1000 }) }]
 }
@@ -29,8 +34,8 @@ test "steps that come at midnight are too late for that night, even if it hasn't
   var on_time = in_grams(), late = in_grams()
   on_time.submit_steps("bo", to_kilograms(), hour(24) - 1ms)
   late.submit_steps("bo", to_kilograms(), hour(24))
-  on_time.play_due_nights(hour(48))
-  late.play_due_nights(hour(48))
+  on_time.run_until(hour(48))
+  late.run_until(hour(48))
   expect on_time.nights.map(night => night.report.total().rescued) == [500, 500]
   expect late.nights.map(night => night.report.total().rescued) == [0, 500]
 }
@@ -38,6 +43,7 @@ test "steps that come at midnight are too late for that night, even if it hasn't
 test "each night keeps the steps that it was scored with, even if there were none" {
   var game = in_grams()
   game.submit_steps("bo", to_kilograms(), hour(24))
+  game.run_until(hour(24 * 2))
   game.submit_steps("bo", [Step { repair: :delete_row }], hour(24 * 3))
   expect game.nights.map(night => night.steps)
     == [some([]), some(to_kilograms()), some(to_kilograms())]
@@ -67,17 +73,18 @@ test "steps that name the sample's parcels find none of them at night" {
   expect steps.run(half, sample).rows.size == 20
 
   game.submit_steps("bo", half, hour(0))
-  game.play_due_nights(hour(24 * 7))
+  game.run_until(hour(24 * 7))
   expect game.nights.map(night => night.report.total().damaged) == List.filled(7, 0)
 }
 
 test "the winner has more points over the whole week" {
   (idle_nights, winner) = each((3, Winner.cleaner), (4, Winner.spoiler))
   var game = in_grams()
+  game.run_until(hour(24 * idle_nights))
   game.submit_steps("bo", to_kilograms(), hour(24 * idle_nights))
-  game.play_due_nights(hour(24 * 6))
+  game.run_until(hour(24 * 6))
   expect game.winner() is none
-  game.play_due_nights(hour(24 * 7))
+  game.run_until(hour(24 * 7))
   expect game.spoiler_points() == 500 * idle_nights
   expect game.cleaner_points() == 500 * (7 - idle_nights)
   expect game.winner() == winner
@@ -87,7 +94,7 @@ test "a night below zero is taken off the week's other nights" {
   var game = in_grams()
   game.submit_steps("bo", [Step { repair: :delete_row }], hour(0))
   game.submit_steps("bo", to_kilograms(), hour(24))
-  game.play_due_nights(hour(24 * 7))
+  game.run_until(hour(24 * 7))
   expect game.cleaner_points() == 6 * 500 - 3 * 8 * 500
   expect game.winner() == :spoiler
 }
@@ -224,7 +231,7 @@ const stored_steps: [Str] = [
 // fails, stored nights would no longer add up to their reports, so the comment above applies.
 test "a stored night keeps its explanation" {
   var game = Match { ..stored_match(), steps: stored_steps.map(step => json.decode<Step>(step)) }
-  game.play_due_nights(hour(24 * 7))
+  game.run_until(hour(24 * 7))
   debrief = views.debrief_view(game.debrief_for("ann", 7))
   expect (debrief.by_step else []).map(it => it.points)
     == [245, 31, -6, 7, -96, -221, 0, 31, -804, -3, 21]

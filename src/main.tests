@@ -270,9 +270,15 @@ fn spoiled_match(ann: TestClient, bo: TestClient) -> Text {
   path
 }
 
+// Lets time pass with the server up. It goes in jumps, so that no night is reached very late.
 fn skip_ahead(time: Duration) {
-  move_clock(time)
-  wait(5s)  // The nightly job notices within 2 s.
+  var left = time
+  while left > 0s {
+    jump = min(left, 8h)
+    move_clock(jump)
+    wait(3s)  // The nightly job notices within 2 s.
+    left -= jump
+  }
 }
 
 // Each night's cells rescued, left wrong and damaged, and the cleaner's points.

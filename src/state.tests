@@ -36,11 +36,6 @@ fn with_steps() -> Match {
   game
 }
 
-fn after_one_night(take game: Match) -> Match {
-  game.play_due_nights(Moment.epoch() + 24h)
-  game
-}
-
 test "a match is between its challenger and someone else" {
   expect is_allowed("ann", none, invited())
   expect not is_allowed("cy", none, invited())
@@ -49,11 +44,13 @@ test "a match is between its challenger and someone else" {
   expect not is_allowed("ann", none, accepted())
 }
 
-fn finished() -> Match {
-  var game = spoiled()
-  game.play_due_nights(Moment.epoch() + 24h * 7)
+// Plays each night at its midnight, until there have been `count`.
+fn after_nights(take game: Match, count: Int) -> Match {
+  while game.nights.size < count and game.next_night is some(at) { game.play_due_nights(at) }
   game
 }
+
+fn finished() -> Match { after_nights(spoiled(), 7) }
 
 // Returns whether the rules let Ann challenge Bo again, as spoiler or as cleaner.
 fn may_follow(last: Match, swaps_roles: Bool) -> Bool {
@@ -103,7 +100,7 @@ test "what has been played can't be taken back" {
   expect not is_allowed(player, accepted(), invited())
   expect not is_allowed(player, spoiled(), spoiled(percent: 60))
   expect not is_allowed(player, spoiled(), none)
-  expect not is_allowed(player, after_one_night(spoiled()), spoiled())
+  expect not is_allowed(player, after_nights(spoiled(), 1), spoiled())
 }
 
 test "a night's steps can't be changed, even for others that score the same" {
@@ -118,8 +115,8 @@ test "a night's steps can't be changed, even for others that score the same" {
 }
 
 test "no night is played early, and no steps come in late" {
-  expect is_allowed("", spoiled(), after_one_night(spoiled()), hours: 24)
-  expect not is_allowed("", spoiled(), after_one_night(spoiled()), hours: 23)
+  expect is_allowed("", spoiled(), after_nights(spoiled(), 1), hours: 24)
+  expect not is_allowed("", spoiled(), after_nights(spoiled(), 1), hours: 23)
   expect is_allowed("bo", spoiled(), with_steps(), hours: 23)
   expect not is_allowed("bo", spoiled(), with_steps(), hours: 24)
 }

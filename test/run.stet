@@ -70,21 +70,25 @@ fn longest_steps() -> Text {
   "\{\"steps\":[{repeated(step, 20)}]}"
 }
 
-type NextWeek { today: Moment }
+type Later { time: Moment }
 
-NextWeek is Clock {
-  fn now(self) -> Moment { @today + 24h * 9 }
+Later is Clock {
+  fn now(self) -> Moment { @time }
   forward monotonic, monotonic_micros
 }
 
+// Looks in every eight hours, so that no night is reached very late.
 fn play_the_week(id: Str) {
-  with Clock = NextWeek { today: Clock.now() } {
-    with saved_state.Store = database.open() {
-      _ = database.change(
-        rules.no_caller(),
-        (state, tx) => state.matches.update(id, game => game.play_due_nights(tx.now)),
-      )
-      database.close()
+  today = Clock.now()
+  for visit in 1..=24 {
+    with Clock = Later { time: today + 8h * visit } {
+      with saved_state.Store = database.open() {
+        _ = database.change(
+          rules.no_caller(),
+          (state, tx) => state.matches.update(id, game => game.play_due_nights(tx.now)),
+        )
+        database.close()
+      }
     }
   }
 }
