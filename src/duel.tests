@@ -40,6 +40,16 @@ test "steps that come at midnight are too late for that night, even if it hasn't
   expect late.nights.map(night => night.report.total().rescued) == [0, 500]
 }
 
+test "a night that's exactly 12 hours late is still played, with the old steps" {
+  var just = in_grams(), over = in_grams()
+  just.submit_steps("bo", to_kilograms(), hour(36))
+  expect just.nights.map(night => night.at) == [hour(24)] and just.spoiler_points() == 500
+  expect just.next_night == hour(48)
+
+  over.submit_steps("bo", to_kilograms(), hour(36) + 1us)
+  expect over.nights.is_empty() and over.next_night == hour(72)
+}
+
 test "each night keeps the steps that it was scored with, even if there were none" {
   var game = in_grams()
   game.submit_steps("bo", to_kilograms(), hour(24))

@@ -3,6 +3,7 @@ import codec
 import json { Json }
 import sha256
 import tasks
+import time
 import server/access_test { Customer }
 import server/request_search
 import server/scenarios {
@@ -271,8 +272,8 @@ fn spoiled_match(ann: TestClient, bo: TestClient) -> Text {
 }
 
 // Lets time pass with the server up. It goes in jumps, so that no night is reached very late.
-fn skip_ahead(time: Duration) {
-  var left = time
+fn skip_ahead(span: Duration) {
+  var left = span
   while left > 0s {
     jump = min(left, 8h)
     move_clock(jump)
@@ -316,6 +317,102 @@ test "each night scores the steps that were in at midnight" with scenarios {
     over = ann.get(path)
     expect over.text_at("phase") == "finished" and over.text_at("winner") == "spoiler"
     expect over.int_at("cleaner_points") == -9_500 and over.int_at("spoiler_points") == 1_000
+  })
+}
+
+fn midnight(january: Int) -> Text { "2027-01-{january}T00:00:00.000Z" }
+
+// Starts the server, which has been down, on a day of January 2027.
+fn come_back(january: Int, at: Duration) {
+  move_clock((time.parse(midnight(january)) else panic("it's a date")) + at - Clock.now())
+  start([])
+}
+
+// Ann puts every price in cents on 11 January at 10:00. The scene gets her, Bob and their match.
+fn with_january_match(scene: fn(TestClient, TestClient, Text)) {
+  scenarios.run(main, autostart: false, () => {
+    come_back(11, 10h)
+    (ann, bob) = (sign_up("ann"), sign_up("bob"))
+    path = arrange(ann, bob, "bob")
+    expect ann.post("{path}/faults", all_in_cents).text_at("next_night") == midnight(12)
+    scene(ann, bob, path)
+  })
+}
+
+fn night_times(player: TestClient, path: Str) -> List<Text> {
+  reply = player.get("{path}/nights")
+  List.filled_by(reply.int_at("nights.size"), i => reply.text_at("nights.{i}.at"))
+}
+
+const to_dollars = `{"steps":[{"repair":{"do":"divide","column":"price_usd","by":100}}]}`
+
+test "the cleaner still has their week after an outage" with scenarios {
+  with_january_match((_, bob, path) => {
+    skip_ahead(1h)
+    kill()
+    come_back(19, 9h)
+    submitted = bob.put("{path}/steps", to_dollars)
+    expect submitted.status() == 200
+    expect submitted.text_at("phase") == "cleaning" and night_times(bob, path).is_empty()
+    expect submitted.text_at("next_night") == midnight(20)
+
+    skip_ahead(day * 7)
+    expect night_times(bob, path) == List.filled_by(7, i => midnight(20 + i))
+    over = bob.get(path)
+    expect over.text_at("winner") == "cleaner"
+    expect over.int_at("cleaner_points") == 3_500 and over.int_at("spoiler_points") == 0
+  })
+}
+
+test "a night is played up to 12 hours late, and after that it's put off" with scenarios {
+  // Starting takes a moment, so duel.tests has the limit itself.
+  (back_at, played, next) = each((12h - 1s, 1, 13), (12h + 1s, 0, 14))
+  with_january_match((ann, _, path) => {
+    kill()
+    come_back(12, back_at)
+    wait(3s)
+    expect night_times(ann, path) == List.filled(played, midnight(12))
+    expect ann.get(path).int_at("spoiler_points") == 500 * played
+    expect ann.get(path).text_at("next_night") == midnight(next)
+  })
+}
+
+test "an outage in the middle of the week moves only the nights to come" with scenarios {
+  with_january_match((ann, bob, path) => {
+    expect bob.put("{path}/steps", to_dollars).status() == 200
+    skip_ahead(day * 2 - 2h)
+    played = ann.get("{path}/nights").body
+    for back_at in [13h, 14h] {
+      power_loss()
+      come_back(16, back_at)
+      wait(3s)
+      for player in [ann, bob] {
+        expect player.get("{path}/nights").body == played
+        expect player.get(path).text_at("next_night") == midnight(18)
+      }
+    }
+
+    skip_ahead(day * 6)
+    expect night_times(ann, path) == [12, 13, 18, 19, 20, 21, 22].map(midnight)
+  })
+}
+
+test "whatever fails or races after an outage, new steps count for the night" with scenarios {
+  set_time_limit(5m)
+  with_january_match((ann, bob, path) => {
+    sent = simulate(() => {
+      move_clock(day * 8)
+      tasks.all(() => bob.put("{path}/steps", to_dollars), () => ann.get(path), () => wait(3s)).0
+    })
+
+    expect becomes_true(5m, () => ann.get(path).json_at("next_night") == "\"{midnight(20)}\"")
+    has_steps = bob.get(path).int_at("steps.size") == 1
+    if sent.end is :status(200) { expect has_steps }
+    expect sent.end is not :status(409)
+
+    skip_ahead(14h)
+    expect becomes_true(5m, () => night_times(ann, path) == [midnight(20)])
+    expect reports(ann, path) == if has_steps { [[500, 0, 0, 500]] } else { [[0, 500, 0, 0]] }
   })
 }
 
