@@ -410,6 +410,10 @@ pub fn Match.is_on_schedule(self, earlier: Match, now: Moment) -> Bool {
     and (@steps == earlier.steps or @next_night is some(at) and now < at)
 }
 
+pub fn Match.has_no_late_night(self, earlier: Match, now: Moment) -> Bool {
+  every night in earlier.nights.size..@nights.size { now <= @nights[night].at + 12h }
+}
+
 // No night is skipped, repeated or moved, and the first is 12 to 36 hours after the faults.
 pub fn Match.keeps_its_calendar(self, earlier: Match, now: Moment) -> Bool {
   played = earlier.nights.size

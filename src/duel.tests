@@ -68,6 +68,43 @@ test "there are seven nights, on different rows, however late they're played" {
   expect game.nights.any(night => night.report != game.nights[0].report)
 }
 
+// After this many hours, the server gets to the match by its job, or by the cleaner's steps.
+type Hours = Int where 0 <= it <= 100
+type Visits = List<(Hours, Bool)> where it.size <= 20
+
+test "whatever the outages, a match gets the same seven nights, each on time" (visits: Visits) {
+  var game = in_grams(percent: 50), undisturbed = in_grams(percent: 50)
+  var now = 0, due = 24, midnights = List<Moment>()
+  for (gap, sends_steps) in visits {
+    now += gap
+    if now > due + 12 {
+      while due <= now + 12 { due += 24 }
+    } else if now >= due {
+      midnights.push(hour(due))
+      due += 24
+    }
+
+    if midnights.size == 7 {
+      game.play_due_nights(hour(now))
+      break
+    }
+
+    if sends_steps {
+      game.submit_steps("bo", [], hour(now))
+    } else {
+      game.play_due_nights(hour(now))
+    }
+
+    expect game.nights.map(night => night.at) == midnights and game.next_night == hour(due)
+  }
+
+  game.run_until(hour(due + 24 * 7))
+  undisturbed.run_until(hour(24 * 7))
+  expect game.nights.map(night => night.at)
+    == midnights + List.filled_by(7 - midnights.size, i => hour(due + 24 * i))
+  expect game.nights.map(night => night.report) == undisturbed.nights.map(night => night.report)
+}
+
 // Deletes the rows that have this parcel's customer and both of its dates.
 fn delete_like(row: Row) -> Step {
   same: Conditions = [Column.customer, :ordered, :delivered].map(

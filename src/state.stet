@@ -108,6 +108,14 @@ pub State is saved_state.Stored {
       tx.keeps_rule("no night is played early, and no steps come in late", on_schedule)
     proved require kept_on_schedule
 
+    none_is_late = matches.all_changes(before.matches, (_, was, now) => match (was, now) {
+      (some(earlier), some(game)) => game.has_no_late_night(earlier, tx.now)
+      _ => true
+    })
+
+    kept_none_is_late = tx.keeps_rule("no night is played over 12 hours late", none_is_late)
+    proved require kept_none_is_late
+
     calendar_is_kept = matches.all_changes(before.matches, (_, was, now) => match (was, now) {
       (some(earlier), some(game)) => game.keeps_its_calendar(earlier, tx.now)
       _ => true

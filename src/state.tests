@@ -121,6 +121,12 @@ test "no night is played early, and no steps come in late" {
   expect not is_allowed("bo", spoiled(), with_steps(), hours: 24)
 }
 
+test "no night is played over 12 hours late" {
+  expect is_allowed("", spoiled(), after_nights(spoiled(), 1), hours: 36)
+  expect not is_allowed("", spoiled(), after_nights(spoiled(), 1), hours: 37)
+  expect not is_allowed("", spoiled(), after_nights(spoiled(), 2), hours: 48)
+}
+
 test "the first night is 12 to 36 hours after the faults" {
   expect is_allowed("ann", accepted(), spoiled(), hours: 11)
   expect not is_allowed("ann", accepted(), spoiled(), hours: 12)
