@@ -17,6 +17,7 @@
 11. If I make my moves as I page through that list, no match that's still waiting for me is skipped or repeated.
 12. No faults that are accepted can push anything but the note off a row.
 13. I can challenge any other member by the name that they log in with.
+14. No night is played more than 12 hours after its midnight, and my match still gets seven, each scored once.
 
 ## Other rules
 - Two players have one match at a time. In their first, the challenger spoils. A withdrawn match isn't a turn.
@@ -28,7 +29,8 @@
 - A step that harms some cells still gains overall if it rescues over three times as many, and a wrong cell counts again in each copy of its row.
 - The prices aren't meant to even the odds: a cleaner who finds every fault wins comfortably. There is no league table.
 - A night with no steps in is scored on the untouched table.
-- Nights that the server slept through are played when it's back, with the steps that were in at the time.
+- Any delay counts as an outage, such as a full disk or a clock that jumps ahead. A night that was put off stays there, even if the clock is then put back.
+- Until the server has got to a late night, which is a moment after it's back, `next_night` still shows the old time.
 - When a member leaves, their matches that haven't begun are withdrawn. The others play out, and show that name as null.
 - Faults act in the order listed, and a fault's depot and carrier are those of the clean row. A near-duplicate is copied from the finished dirty row.
 - A change of unit skips a cell that an earlier fault has left without its two decimals.

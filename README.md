@@ -83,6 +83,8 @@ Two `shifted_columns` faults have to name two different depots or two different 
 
 A duplicate row is also worth a point: to the cleaner if it's gone and its parcel still has a row of its own, and otherwise to the spoiler. Points can go below zero. After the seventh night the higher total wins, and each player sees the other's moves.
 
+**Outages.** A night that the service gets to at most 12 hours late is played as usual, with the steps that were in at its midnight. Any later than that, it's put off to the first midnight that's over 12 hours away, whether or not any steps are in, and the remaining nights follow daily. Steps that are sent before the new midnight count for it. `next_night` shows the new time, and a report's `at` is the midnight that its night finally fell on. Otherwise nights are always 24 hours apart. A match still has seven, on the same hidden rows.
+
 **Explaining.** A debrief gives each `step` that was in on that night its `rescued`, `damaged`, `duplicates_removed` and `points` for the cleaner. It gives each `fault` its `price`, `rescued`, `left_wrong`, `duplicates_removed`, `duplicates_left` and `points` for the spoiler.
 - *Which step?* The table is judged after each step, as if the list ended there. A rescued cell belongs to the last step that turned it right, a damaged one to the last that turned it wrong, and a removed duplicate to the step that made it so.
 - *Which fault?* A cell that started wrong belongs to the last fault that changed its text. A copy's cells belong to the same faults as its row's, except one that its own typo changed. That cell, and the copy itself, belong to the near-duplicate fault that made it.
@@ -94,7 +96,7 @@ On both routes, a night that hasn't been played gets 404, and one from before st
 
 ## What's proved, and what isn't
 
-These follow the thirteen rules in NOTES.md. A proof covers every input, but all of them stop at the same places:
+These follow the fourteen rules in NOTES.md. A proof covers every input, but all of them stop at the same places:
 - They're about the answers that are given, and don't rule out a crash or a hang. They trust the libraries, such as the store and the readers of dates and numbers.
 - The way in and out is only tested: signing in, and that each route accepts a valid request, acts as the real caller, saves what was sent, and sends the proved answer as JSON with nothing added.
 - They're about one version of the program. Samples and explanations are worked out again on each read, so an upgrade could change them, or leave an explanation at odds with its report. That it doesn't is only tested, on saved examples with each kind of fault, condition and repair.
@@ -121,7 +123,7 @@ These follow the thirteen rules in NOTES.md. A proof covers every input, but all
 - *Not checked:* What a player can work out from the counts in reports and debriefs, or from how long a reply takes. A debrief does take longer when the steps are more work.
 
 **5. Each night is scored once.**
-- *Proved:* The first night is 12 to 36 hours after the faults, and the rest are 24 hours apart. None is played early, skipped or repeated. Each is scored with the steps that were already in, and those can't change while a night is due. A match's faults and reports never change.
+- *Proved:* The first night is 12 to 36 hours after the faults, and the rest are 24 hours apart, unless one is put off as in 14. None is played early, skipped or repeated. Each is scored with the steps that were already in, and those can't change while a night is due. A match's faults and reports never change.
 - *Only tested:* That nights fall at midnight, and that the server does play them when they come, despite races, crashes and disk faults.
 
 **6. Players take turns, and make their own moves.**
@@ -140,7 +142,7 @@ These follow the thirteen rules in NOTES.md. A proof covers every input, but all
 
 **9. Your `waiting_for=you` list has just the matches that wait for you.**
 - *Proved:* A match says "you" or "opponent" exactly as "Whose move" describes, and neither once a player's leaving has withdrawn it. If it says "opponent" to you, it says "you" to them. If it says "you", and no night is due, it accepts a valid move of yours.
-- *Proved:* A night is only played with no steps if the match stood at "you" for its cleaner. They may not have been able to see that, since nights go on while the server is down.
+- *Proved:* A night is only played with no steps if the match stood at "you" for its cleaner. They may not have been able to see that, since a night is still played after a short outage.
 - *Only tested:* That the list finds every match that waits for you.
 
 **10. The filter and the field agree.**
@@ -157,4 +159,8 @@ These follow the thirteen rules in NOTES.md. A proof covers every input, but all
 **13. Any other member can be challenged.**
 - *Only tested:* That a name which logs a member in also finds them as an opponent, including an email address, and a member who joined before an upgrade.
 
-Most of 5 and 6 is proved for every route and job, and is also checked at every change to the data, by `State.rules`.
+**14. No night is played over 12 hours late.**
+- *Proved:* No route or job plays one later than that. A night that's due is played if it's within the limit, and is otherwise put off to between 12 and 36 hours away. Nothing else moves a night. The cleaner's steps are accepted while a night is over the limit, and no night is played before they're in.
+- *Only tested:* That the new time is a midnight, that the server puts a night off by itself when it's back, and that the match then runs to its end.
+
+Most of 5, 6 and 14 is proved for every route and job, and is also checked at every change to the data, by `State.rules`.

@@ -15,6 +15,7 @@ pub const sample_size = 40
 pub const hidden_size = 500
 pub const night_count = 7
 const time_before_first_night = 12h
+const max_lateness = 12h
 
 pub type Role = spoiler | cleaner
 pub type Phase = invited | spoiling | cleaning | finished
@@ -160,13 +161,14 @@ pub fn Match.spoil(edit self, player: Str, wanted: Faults, now: Moment) {
   @next_night = first_night(now)
 }
 
-// A spoiler who moves just before midnight can't cost the cleaner a night.
-fn first_night(spoiled_at: Moment) -> Moment {
+// Faults that go in just before midnight can't cost the cleaner a night, and nor can an outage that
+// ends then.
+fn first_night(now: Moment) -> Moment {
   // This is the server's clock, and `time.date` is only right until the year 9999.
-  require 0 <= spoiled_at.seconds() <= 250_000_000_000
-  claim spoiled_at + 12h < result <= spoiled_at + 36h
+  require 0 <= now.seconds() <= 250_000_000_000
+  claim now + 12h < result <= now + 36h
 
-  time.date(spoiled_at + time_before_first_night).start_of_day() + 24h
+  time.date(now + time_before_first_night).start_of_day() + 24h
 }
 
 // Each night has new hidden rows, so earlier reports can't be used to single out a row.
@@ -190,15 +192,26 @@ fn Match.night_report(self, night: Size) -> Report {
 
 pub spec fn Match.is_due(self, now: Moment) -> Bool { @next_night is some(at) and at <= now }
 
-// Plays every night that has come, including any that the server slept through.
-pub fn Match.play_due_nights(edit self, now: Moment) {
+spec fn Match.is_overdue(self, now: Moment) -> Bool { @next_night is some(at) and at + 12h < now }
+
+// Plays the night that has come, or puts it off if the server slept through it for too long.
+pub fn Match.play_due_night(edit self, now: Moment) {
+  // This is the server's clock, so there's always a later midnight.
+  require now.seconds() <= 250_000_000_000
   claim @nights.size >= (old @nights).size and @nights[..(old @nights).size] == old @nights
   claim not @is_due(now)
   claim identical(self, Match { ..old self, nights: @nights, next_night: @next_night })
   claim @has_true_reports_since(old self)
   claim if not (old self).is_due(now) { identical(self, old self) }
+  claim @nights.size
+    == (old @nights).size
+      + if (old self).is_due(now) and not (old self).is_overdue(now) { 1 } else { 0 }
+  claim if (old self).is_overdue(now) { @next_night is some(at) and now + 12h < at <= now + 36h }
 
-  while @next_night is some(at) and at <= now {
+  at = @next_night else return
+  if now > at + max_lateness {
+    @next_night = first_night(now)
+  } else if now >= at {
     @nights.push(Night { at, report: @night_report(@nights.size), steps: @steps })
     @next_night = if @nights.size < night_count { at + 24h } else { none }
   }
@@ -233,10 +246,14 @@ pub fn Match.submit_steps(edit self, player: Str, wanted: Steps, now: Moment) {
     identical(self, Match { ..old self, steps: if succeeds { wanted } else { old @steps } })
   }
 
+  // Steps that come after a long outage are in time for the night that it held up.
+  claim if player == @cleaner and (old self).is_overdue(now) { succeeds and @nights == old @nights }
+
   if player != @cleaner { fail Refusal.not_your_move }
 
-  // The nightly job may be late, and a night that has come belongs to the old steps.
-  @play_due_nights(now)
+  // The nightly job may be late. A night that has come belongs to the old steps, unless it's put
+  // off.
+  @play_due_night(now)
   @check_phase(:cleaning)
   @steps = wanted
 }
@@ -414,12 +431,14 @@ pub fn Match.has_no_late_night(self, earlier: Match, now: Moment) -> Bool {
   every night in earlier.nights.size..@nights.size { now <= @nights[night].at + 12h }
 }
 
-// No night is skipped, repeated or moved, and the first is 12 to 36 hours after the faults.
+// No night is skipped or repeated, and the first is 12 to 36 hours after the faults. One is moved
+// only when it's over 12 hours late, and then to 12 to 36 hours from now.
 pub fn Match.keeps_its_calendar(self, earlier: Match, now: Moment) -> Bool {
   played = earlier.nights.size
+  starts_afresh = @next_night is some(first) and now + 12h < first <= now + 36h
   match earlier.next_night {
-    none => @nights.size == played
-      and (@next_night is none or @next_night is some(first) and now + 12h < first <= now + 36h)
+    none => @nights.size == played and (@next_night is none or starts_afresh)
+    some(due) if due + 12h < now and starts_afresh => @nights.size == played
     some(due) => (@next_night is none or @next_night == due + 24h * (@nights.size - played))
       and every night in played..@nights.size { @nights[night].at == due + 24h * (night - played) }
   }

@@ -17,7 +17,7 @@ fn in_grams(percent: Int = 100) -> Match {
 
 // Plays the nights up to `end` as a server that's never down does.
 fn Match.run_until(edit self, end: Moment) {
-  while @next_night is some(at) and at <= end { @play_due_nights(at) }
+  while @next_night is some(at) and at <= end { @play_due_night(at) }
 }
 
 fn to_kilograms() -> Steps {
@@ -59,10 +59,11 @@ test "each night keeps the steps that it was scored with, even if there were non
     == [some([]), some(to_kilograms()), some(to_kilograms())]
 }
 
-test "there are seven nights, on different rows, however late they're played" {
+test "there are seven nights, on different rows, and no more" {
   var game = in_grams(percent: 50)
+  game.run_until(hour(24 * 6))
   expect game.submit_steps("bo", to_kilograms(), hour(24 * 7)) fails :wrong_phase(:finished)
-  game.play_due_nights(hour(1_000_000))
+  game.play_due_night(hour(1_000_000))
   expect game.nights.map(night => night.at) == List.filled_by(7, day => hour(24 * (day + 1)))
   expect game.next_night is none
   expect game.nights.any(night => night.report != game.nights[0].report)
@@ -85,14 +86,14 @@ test "whatever the outages, a match gets the same seven nights, each on time" (v
     }
 
     if midnights.size == 7 {
-      game.play_due_nights(hour(now))
+      game.play_due_night(hour(now))
       break
     }
 
     if sends_steps {
       game.submit_steps("bo", [], hour(now))
     } else {
-      game.play_due_nights(hour(now))
+      game.play_due_night(hour(now))
     }
 
     expect game.nights.map(night => night.at) == midnights and game.next_night == hour(due)

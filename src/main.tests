@@ -307,9 +307,10 @@ test "each night scores the steps that were in at midnight" with scenarios {
     expect reports(bo, path) == [[0, 500, 0, 0], [0, 500, 4_000, -12_000], [500, 0, 0, 500]]
     expect ann.get("{path}/nights").int_at("nights.2.columns.weight_kg.rescued") == 500
 
-    // The server is down for the rest of the week.
+    // The server is down over the last midnight, and is back within 12 hours.
+    skip_ahead(day * 3)
     power_loss()
-    move_clock(day * 10)
+    move_clock(day + 11h)
     start([])
     expect refusal(bo.put("{path}/steps", delete_all)) == "409 wrong_phase"
     wait(5s)

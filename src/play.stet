@@ -106,6 +106,6 @@ fn preview(caller: SignedIn<Text>, id: Str, new: NewSteps) -> PreviewView {
 }
 
 fn play_night(edit state: State, edit tx: Tx, id: Str) {
-  is_found = state.matches.update(id, game => game.play_due_nights(tx.now))
+  is_found = state.matches.update(id, game => game.play_due_night(tx.now))
   if not is_found { panic("a match that's due is there") }
 }

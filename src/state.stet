@@ -121,7 +121,7 @@ pub State is saved_state.Stored {
       _ => true
     })
 
-    kept_calendar_is_kept = tx.keeps_rule("no night is moved", calendar_is_kept)
+    kept_calendar_is_kept = tx.keeps_rule("only an outage moves a night", calendar_is_kept)
     proved require kept_calendar_is_kept
   }
 }

@@ -46,7 +46,7 @@ test "a match is between its challenger and someone else" {
 
 // Plays each night at its midnight, until there have been `count`.
 fn after_nights(take game: Match, count: Int) -> Match {
-  while game.nights.size < count and game.next_night is some(at) { game.play_due_nights(at) }
+  while game.nights.size < count and game.next_night is some(at) { game.play_due_night(at) }
   game
 }
 
@@ -134,15 +134,32 @@ test "the first night is 12 to 36 hours after the faults" {
   expect not is_allowed("ann", accepted(), spoiled(), hours: -13)
 }
 
-test "no night is moved" {
-  var a_day_later = accepted()
-  a_day_later.spoil("ann", spoiled().faults_for("ann") else [], Moment.epoch() + 24h)
-  expect not is_allowed("", spoiled(), a_day_later)
+fn spoiled_days_later(days: Int) -> Match {
+  var game = accepted()
+  game.spoil("ann", spoiled().faults_for("ann") else [], Moment.epoch() + 24h * days)
+  game
+}
+
+test "only an outage moves a night" {
+  expect not is_allowed("", spoiled(), spoiled_days_later(1))
+
+  // The night was due at hour 24, and these move it to hour 48, 72 and 96.
+  for hours in [24, 36, 37, 59, 60] {
+    expect not is_allowed("", spoiled(), spoiled_days_later(1), hours)
+    expect is_allowed("", spoiled(), spoiled_days_later(2), hours) == (36 < hours < 60)
+    expect is_allowed("", spoiled(), spoiled_days_later(3), hours) == (hours == 60)
+  }
+
+  // A night can't be moved and played at once.
+  expect not is_allowed("", spoiled(), after_nights(spoiled_days_later(1), 1), hours: 48)
 
   // The last night has no next one to give it away.
-  a_day_later.play_due_nights(Moment.epoch() + 24h * 8)
-  expect is_allowed("", spoiled(), finished(), hours: 24 * 8)
-  expect not is_allowed("", spoiled(), a_day_later, hours: 24 * 8)
+  six = after_nights(spoiled(), 6)
+  var put_off = copy six
+  put_off.play_due_night(Moment.epoch() + 24h * 8)
+  expect is_allowed("", six, finished(), hours: 24 * 7)
+  expect is_allowed("", six, put_off, hours: 24 * 8)
+  expect not is_allowed("", six, after_nights(put_off, 7), hours: 24 * 9)
 }
 
 test "a member who leaves is withdrawn only from their matches that haven't begun" {

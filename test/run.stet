@@ -85,7 +85,7 @@ fn play_the_week(id: Str) {
       with saved_state.Store = database.open() {
         _ = database.change(
           rules.no_caller(),
-          (state, tx) => state.matches.update(id, game => game.play_due_nights(tx.now)),
+          (state, tx) => state.matches.update(id, game => game.play_due_night(tx.now)),
         )
         database.close()
       }

@@ -28,15 +28,15 @@ fn can_move(take game: Match, player: Str, faults: Faults, steps: Steps, now: Mo
 // A cleaner never gives away a night without being told that it was their move.
 pub proof fn idle_night_was_announced(game: Match, now: Moment) {
   require game.spoiler != game.cleaner
-  claim if after_due_nights(game, now) returns later {
+  claim if after_due_night(game, now) returns later {
     every night in game.nights.size..later.nights.size {
       if later.nights[night].steps == some([]) { game.waiting_for(game.cleaner) is some(:you) }
     }
   }
 }
 
-fn after_due_nights(take game: Match, now: Moment) -> Match {
-  game.play_due_nights(now)
+fn after_due_night(take game: Match, now: Moment) -> Match {
+  game.play_due_night(now)
   game
 }
 
