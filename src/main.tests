@@ -1094,6 +1094,40 @@ fn ids_in_pages(player: TestClient, filter: Str, limit: Int) -> List<Text> {
   }
 }
 
+// Twenty steps of eight conditions and a `replace`, with every text 100 bytes long.
+fn longest_steps() -> Text {
+  four = List.filled(4, `{"test":"equals","column":"id","text":"TEXT"}`).join(",")
+  repair = `{"do":"replace","column":"note","find":"TEXT","text":"TEXT"}`
+  step = "\{\"when\":[{four}],\"unless\":[{four}],\"repair\":{repair}}"
+  step_list(List.filled(20, step[..])).replace("TEXT", "x".repeat(100))
+}
+
+test "long steps make a page short, and following next still gives each match once" with scenarios {
+  set_time_limit(2m)
+  with_server(() => {
+    bob = sign_up("bob")
+    var made = List<Text>()
+    for i in 0..45 {
+      wait(10m, jumps: 1)  // Sign-ups have a rate limit.
+      rival = sign_up("rival{i}")
+      path = arrange(rival, bob, "bob")
+      made.push(rival.post("{path}/faults", all_in_cents).text_at("id"))
+    }
+
+    // A match that's in a filtered list shows no steps, so those pages are full.
+    expect ids_in_pages(bob, "waiting_for=you", 40) == made.reversed()
+
+    for id in made {
+      expect bob.put("/matches/{id}/steps", longest_steps()).status() == 200
+    }
+
+    first = bob.get("/matches?limit=50")
+    rest = bob.get("/matches?limit=50&from={first.text_at("next")}")
+    expect first.int_at("matches.size") == 34 and rest.json_at("next") == "null"
+    expect ids_on(first) + ids_on(rest) == made.reversed()
+  })
+}
+
 type Member = ann | bo | cy
 type Stage = invited | spoiling | no_steps | has_steps | finished
 data ModelMatch { id: Text, challenged: Member, spoiler: Member, cleaner: Member, stage: Stage }
