@@ -1,13 +1,13 @@
 # Notes
 
 ## Open questions
-- **May the spoiler know that the cleaner has no steps in?** It's taken that they may not. The ticket for `waiting_for` would give the spoiler `"opponent"` just while there are none, but rule 4 hides how many there are, and the ticket doesn't name it. So while a match is `cleaning`, its spoiler always gets null, and has it in neither filtered list. The alternative is to make an exception in rule 4 for whether there are any.
+None.
 
 ## Rules that must always hold
 1. Every hidden cell is compared exactly with its clean original, following its row through merges and deletions.
 2. Harming a correct value always costs me points.
 3. I never face a fault that left no trace in my sample, or more faults than the budget buys. An upgrade of the server doesn't change my sample.
-4. Until the match is over, nobody sees a hidden row, and my opponent doesn't see my faults or my steps, or how many there are. After that, only we two do. Other people see nothing of it.
+4. Until the match is over, nobody sees a hidden row, and my opponent doesn't see my faults or my steps, or how many there are, or whether I have any steps in. After that, only we two do. Other people see nothing of it.
 5. Each night is scored once, with the steps that I had in at midnight, and its report never changes.
 6. We take turns as spoiler and cleaner, and nobody makes my move for me.
 7. A night's steps, its faults and its mistakes each add up exactly to that night's report, in every count that they share, with nothing counted twice.
