@@ -58,7 +58,7 @@ curl -s $match/nights/1/debrief -H "$bob"
 | `GET /matches/:id/nights/:n/mistakes` | Once the match is over, that night's `rows` with a wrong cell. It takes `limit` and `from`, as the list of matches does |
 | `GET /healthz` | Whether the server is up |
 
-Only a null `next` ends a list, so don't stop at a short page. A page of the full list of matches ends early when the matches on it take about a megabyte, as they do if they show long steps. With the longest, it has 34. Pages that are filtered by `waiting_for` are full, except the last.
+Only a null `next` ends a list, so don't stop at a short page. A page of the full list of matches ends early when the matches on it take about a megabyte, as they do if they show long steps. With the longest, it has about 34. Pages that are filtered by `waiting_for` are full, except the last.
 
 A refusal looks like `{"error":"no_trace","message":"faults[0] leaves no trace in the sample"}`.
 
