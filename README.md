@@ -98,7 +98,7 @@ On both routes, a night that hasn't been played gets 404, and one from before st
 
 ## What's proved, and what isn't
 
-These follow the fourteen rules in NOTES.md. A proof covers every input, but all of them stop at the same places:
+A proof covers every input, but all of them stop at the same places:
 - They're about the answers that are given, and don't rule out a crash or a hang. They trust the libraries, such as the store and the readers of dates and numbers.
 - The way in and out is only tested: signing in, and that each route accepts a valid request, acts as the real caller, saves what was sent, and sends the proved answer as JSON with nothing added.
 - They're about one version of the program. Samples and explanations are worked out again on each read, so an upgrade could change them, or leave an explanation at odds with its report. That it doesn't is only tested, on saved examples with each kind of fault, condition and repair.
