@@ -37,6 +37,16 @@ fn challenge(player: TestClient, opponent: Str) -> Reply {
   player.post("/matches", json.object().put("opponent", opponent).finish())
 }
 
+fn match_path(id: Str) -> Text { "/matches/{id}" }
+
+// Returns the path of the match that a reply shows.
+fn path_of(reply: Reply) -> Text { match_path(reply.text_at("id")) }
+
+// Returns the path of the player's newest match.
+fn newest_match(player: TestClient) -> Text {
+  match_path(player.get("/matches").text_at("matches.0.id"))
+}
+
 fn refusal(reply: Reply) -> Text { "{reply.status()} {reply.text_at("error")}" }
 
 test "a challenge needs another player, and survives a crash" with scenarios {
@@ -66,7 +76,7 @@ test "any name that logs a member in can be challenged" with scenarios {
         expect anonymous().post("/login", login).status() == 200
         made = challenge(ann, typed)
         expect made.text_at("cleaner") == name
-        expect ann.delete("/matches/{made.text_at("id")}").status() == 204
+        expect ann.delete(path_of(made)).status() == 204
       }
     }
   })
@@ -85,8 +95,8 @@ test "two players who challenge each other at once get one match" with scenarios
 }
 
 // Returns the path of a new match, which the opponent has accepted.
-fn arrange(challenger: TestClient, opponent: TestClient, opponent_name: Str) -> Text {
-  path = "/matches/{challenge(challenger, opponent_name).text_at("id")}"
+fn arrange(challenger: TestClient, opponent: TestClient) -> Text {
+  path = path_of(challenge(challenger, opponent.name))
   expect opponent.post("{path}/accept", "").text_at("phase") == "spoiling"
   path
 }
@@ -94,7 +104,7 @@ fn arrange(challenger: TestClient, opponent: TestClient, opponent_name: Str) -> 
 test "only the opponent accepts a challenge, and only once" with scenarios {
   with_server(() => {
     (ann, bo, cy) = (sign_up("ann"), sign_up("bo"), sign_up("cy"))
-    path = "/matches/{challenge(ann, "bo").text_at("id")}"
+    path = path_of(challenge(ann, "bo"))
     expect bo.get(path).text_at("phase") == "invited"
     expect refusal(ann.post("{path}/accept", "")) == "403 not_your_move"
     expect cy.post("{path}/accept", "").status() == 404
@@ -108,7 +118,7 @@ test "either player can withdraw, and nobody else" with scenarios {
   with_server(() => {
     (ann, bo, cy) = (sign_up("ann"), sign_up("bo"), sign_up("cy"))
     for player in [ann, bo] {
-      path = arrange(ann, bo, "bo")
+      path = arrange(ann, bo)
       expect cy.delete(path).status() == 404
       expect player.delete(path).status() == 204
       expect ann.get(path).status() == 404
@@ -141,7 +151,7 @@ const all_in_cents = `{"faults":[{"kind":"in_cents","column":"price_usd","percen
 test "the cleaner sees the sample once it's spoiled, and not the faults" with scenarios {
   with_server(() => {
     (ann, bo) = (sign_up("ann"), sign_up("bo"))
-    path = arrange(ann, bo, "bo")
+    path = arrange(ann, bo)
     clean = ann.get("{path}/sample")
     expect refusal(bo.get("{path}/sample")) == "409 wrong_phase"
     expect refusal(bo.post("{path}/faults", all_in_grams)) == "403 not_your_move"
@@ -163,14 +173,14 @@ test "the cleaner sees the sample once it's spoiled, and not the faults" with sc
 test "unfair faults are refused with a reason, and the spoiler may try again" with scenarios {
   with_server(() => {
     (ann, bo) = (sign_up("ann"), sign_up("bo"))
-    path = "{arrange(ann, bo, "bo")}/faults"
+    path = "{arrange(ann, bo)}/faults"
     expect refusal(ann.post(path, `{"faults":[]}`)) == "422 no_faults"
     expect refusal(ann.post(path, all_in_grams.replace("weight_kg", "id"))) == "422 wrong_column"
     expect refusal(ann.post(path, all_in_grams.replace("grams", "pounds"))) == "422 over_budget"
     expect ann.post(path, all_in_grams.replace("100", "101")).status() == 400
 
     typo = `{"kind":"typo","column":"depot","percent":100}`
-    undone = ann.post(path, "\{\"faults\":[{typo},{typo}]}")
+    undone = ann.post(path, fault_list([typo, typo]))
     expect refusal(undone) == "422 no_trace"
     expect undone.text_at("message") == "faults[0] leaves no trace in the sample"
     expect ann.post(path, all_in_grams).status() == 200
@@ -186,7 +196,7 @@ test "two shifts that could strike one parcel are refused" with scenarios {
   whole = `{"kind":"shifted_columns","column":"price_usd","percent":100}`
   with_server(() => {
     (ann, bo) = (sign_up("ann"), sign_up("bo"))
-    path = arrange(ann, bo, "bo")
+    path = arrange(ann, bo)
     twice = ann.post("{path}/faults", fault_list([post, post]))
     expect refusal(twice) == "422 shifted_twice"
     expect twice.text_at("message") == "faults[1] could shift the same parcel as an earlier fault"
@@ -208,7 +218,7 @@ test "the faintest fault that's accepted is in the sample that the cleaner is se
     ann = sign_up("ann")
     for name in ["bo", "cy", "di"] {
       cleaner = sign_up(name)
-      path = arrange(ann, cleaner, name)
+      path = arrange(ann, cleaner)
       clean = rows_of(ann.get("{path}/sample"))
       for percent in 1..=100 {
         reply = ann.post("{path}/faults", all_in_grams.replace("100", "{percent}"))
@@ -226,7 +236,7 @@ test "the faintest fault that's accepted is in the sample that the cleaner is se
 test "a match is either withdrawn or spoiled, when both happen at once" with scenarios {
   with_server(() => {
     (ann, bo) = (sign_up("ann"), sign_up("bo"))
-    path = arrange(ann, bo, "bo")
+    path = arrange(ann, bo)
     statuses = simulate(
       only: [],
       () => tasks.all(
@@ -245,7 +255,7 @@ const delete_all = `{"steps":[{"repair":{"do":"delete_row"}}]}`
 test "the cleaner can try steps on the sample, and replace their own" with scenarios {
   with_server(() => {
     (ann, bo) = (sign_up("ann"), sign_up("bo"))
-    path = arrange(ann, bo, "bo")
+    path = arrange(ann, bo)
     clean = ann.get("{path}/sample").json_at("rows")
     expect refusal(bo.post("{path}/preview", `{"steps":[]}`)) == "409 wrong_phase"
     expect refusal(bo.put("{path}/steps", to_kilograms)) == "409 wrong_phase"
@@ -266,7 +276,7 @@ test "the cleaner can try steps on the sample, and replace their own" with scena
 
 // Scenes start on 1 March at 09:00, so this match's first night is 15 hours away.
 fn spoiled_match(ann: TestClient, bo: TestClient) -> Text {
-  path = arrange(ann, bo, "bo")
+  path = arrange(ann, bo)
   expect ann.post("{path}/faults", all_in_grams).text_at("next_night") == "2027-03-02T00:00:00.000Z"
   path
 }
@@ -329,14 +339,14 @@ fn come_back(january: Int, at: Duration) {
   start([])
 }
 
-// Ann puts every price in cents on 11 January at 10:00. The scene gets her, Bob and their match.
+// Ann puts every price in cents on 11 January at 10:00. The scene gets her, Bo and their match.
 fn with_january_match(scene: fn(TestClient, TestClient, Text)) {
   scenarios.run(main, autostart: false, () => {
     come_back(11, 10h)
-    (ann, bob) = (sign_up("ann"), sign_up("bob"))
-    path = arrange(ann, bob, "bob")
+    (ann, bo) = (sign_up("ann"), sign_up("bo"))
+    path = arrange(ann, bo)
     expect ann.post("{path}/faults", all_in_cents).text_at("next_night") == midnight(12)
-    scene(ann, bob, path)
+    scene(ann, bo, path)
   })
 }
 
@@ -348,18 +358,18 @@ fn night_times(player: TestClient, path: Str) -> List<Text> {
 const to_dollars = `{"steps":[{"repair":{"do":"divide","column":"price_usd","by":100}}]}`
 
 test "the cleaner still has their week after an outage" with scenarios {
-  with_january_match((_, bob, path) => {
+  with_january_match((_, bo, path) => {
     skip_ahead(1h)
     kill()
     come_back(19, 9h)
-    submitted = bob.put("{path}/steps", to_dollars)
+    submitted = bo.put("{path}/steps", to_dollars)
     expect submitted.status() == 200
-    expect submitted.text_at("phase") == "cleaning" and night_times(bob, path).is_empty()
+    expect submitted.text_at("phase") == "cleaning" and night_times(bo, path).is_empty()
     expect submitted.text_at("next_night") == midnight(20)
 
     skip_ahead(day * 7)
-    expect night_times(bob, path) == List.filled_by(7, i => midnight(20 + i))
-    over = bob.get(path)
+    expect night_times(bo, path) == List.filled_by(7, i => midnight(20 + i))
+    over = bo.get(path)
     expect over.text_at("winner") == "cleaner"
     expect over.int_at("cleaner_points") == 3_500 and over.int_at("spoiler_points") == 0
   })
@@ -379,15 +389,15 @@ test "a night is played up to 12 hours late, and after that it's put off" with s
 }
 
 test "an outage in the middle of the week moves only the nights to come" with scenarios {
-  with_january_match((ann, bob, path) => {
-    expect bob.put("{path}/steps", to_dollars).status() == 200
+  with_january_match((ann, bo, path) => {
+    expect bo.put("{path}/steps", to_dollars).status() == 200
     skip_ahead(day * 2 - 2h)
     played = ann.get("{path}/nights").body
     for back_at in [13h, 14h] {
       power_loss()
       come_back(16, back_at)
       wait(3s)
-      for player in [ann, bob] {
+      for player in [ann, bo] {
         expect player.get("{path}/nights").body == played
         expect player.get(path).text_at("next_night") == midnight(18)
       }
@@ -400,14 +410,14 @@ test "an outage in the middle of the week moves only the nights to come" with sc
 
 test "whatever fails or races after an outage, new steps count for the night" with scenarios {
   set_time_limit(5m)
-  with_january_match((ann, bob, path) => {
+  with_january_match((ann, bo, path) => {
     sent = simulate(() => {
       move_clock(day * 8)
-      tasks.all(() => bob.put("{path}/steps", to_dollars), () => ann.get(path), () => wait(3s)).0
+      tasks.all(() => bo.put("{path}/steps", to_dollars), () => ann.get(path), () => wait(3s)).0
     })
 
     expect becomes_true(5m, () => ann.get(path).json_at("next_night") == "\"{midnight(20)}\"")
-    has_steps = bob.get(path).int_at("steps.size") == 1
+    has_steps = bo.get(path).int_at("steps.size") == 1
     if sent.end is :status(200) { expect has_steps }
     expect sent.end is not :status(409)
 
@@ -428,7 +438,7 @@ test "shifts that can't meet are accepted, and undoing them wins" with scenarios
   with_server(() => {
     (ann, bo) = (sign_up("ann"), sign_up("bo"))
     Random.below.answer_next(1)  // This sample has a post parcel from each depot.
-    path = arrange(ann, bo, "bo")
+    path = arrange(ann, bo)
     shifts = fault_list([shift.replace("ONLY", one), shift.replace("ONLY", other)])
     expect ann.post("{path}/faults", shifts).status() == 200
     expect bo.put("{path}/steps", step_list([shift_back])).status() == 200
@@ -446,7 +456,7 @@ test "shifts that can't meet are accepted, and undoing them wins" with scenarios
 test "each match has its own sample and its own hidden rows" with scenarios {
   with_server(() => {
     ann = sign_up("ann")
-    paths = ["bo", "cy"].map(name => arrange(ann, sign_up(name), name))
+    paths = ["bo", "cy"].map(name => arrange(ann, sign_up(name)))
     samples = paths.map(path => ann.get("{path}/sample").json_at("rows"))
     for path in paths {
       expect ann.post("{path}/faults", all_in_grams.replace("100", "50")).status() == 200
@@ -495,8 +505,8 @@ test "a finished match shows both sides' moves, and the next one swaps the roles
     // A match that's withdrawn isn't a turn.
     second = challenge(bo, "ann")
     expect second.text_at("spoiler") == "bo"
-    _ = ann.delete("/matches/{second.text_at("id")}")
-    again = arrange(ann, bo, "bo")
+    _ = ann.delete(path_of(second))
+    again = arrange(ann, bo)
     expect bo.post("{again}/faults", all_in_grams).status() == 200
 
     skip_ahead(day * 8)
@@ -512,7 +522,7 @@ fn step_list(steps: [Str]) -> Text { "\{\"steps\":[{steps.join(",")}]}" }
 // Plays two nights against a copy of every row. The copies are merged, and on the second night
 // every row is then deleted.
 fn merged_then_deleted(ann: TestClient, bo: TestClient) -> Text {
-  path = arrange(ann, bo, "bo")
+  path = arrange(ann, bo)
   expect ann.post("{path}/faults", all_copied).status() == 200
   expect bo.put("{path}/steps", step_list([merge])).status() == 200
   skip_ahead(day)
@@ -613,7 +623,7 @@ test "the mistakes open when the match is over, and come in pages" with scenario
   divide = `{"repair":{"do":"divide","column":"price_usd","by":10}}`
   with_server(() => {
     (ann, bo) = (sign_up("ann"), sign_up("bo"))
-    path = arrange(ann, bo, "bo")
+    path = arrange(ann, bo)
     _ = ann.post("{path}/faults", all_in_cents)
     _ = bo.put("{path}/steps", step_list([
       set_depot,
@@ -676,7 +686,7 @@ const old_store: [(Str, [u8])] = embed "old_store/"
 test "nights from before steps were kept have no debrief, and later ones do" with scenarios {
   with_upgraded_server(old_store, () => {
     (ann, bo) = (log_in("ann"), log_in("bo"))
-    path = "/matches/{ann.get("/matches").text_at("matches.0.id")}"
+    path = newest_match(ann)
     for (days, phase) in [(1, "cleaning"), (4, "finished")] {
       skip_ahead(day * days)
       kill()
@@ -709,7 +719,7 @@ const two_shifts_store: [(Str, [u8])] = embed "two_shifts_store/"
 test "two shifts that were already in play carry on as before" with scenarios {
   with_upgraded_server(two_shifts_store, () => {
     (ann, bo) = (log_in("ann"), log_in("bo"))
-    path = "/matches/{ann.get("/matches").text_at("matches.0.id")}"
+    path = newest_match(ann)
     fingerprints = ["sample", "nights", "nights/1/debrief", "nights/2/debrief"].map(part => {
       bodies = ann.get("{path}/{part}").body + bo.get("{path}/{part}").body
       copy codec.hex(sha256.sha256(bodies))[..16]
@@ -726,22 +736,22 @@ test "two shifts that were already in play carry on as before" with scenarios {
 
 test "a member named by an email address can be challenged, whenever they joined" with scenarios {
   with_upgraded_server(two_shifts_store, () => {
-    (ann, bob, _) = (log_in("ann"), log_in("bob@example.com"), sign_up("cy@home"))
+    (ann, earlier, _) = (log_in("ann"), log_in("bob@example.com"), sign_up("cy@home"))
     made = challenge(ann, "BOB@example.com")
     expect made.status() == 201
-    path = "/matches/{made.text_at("id")}"
-    expect waiting_at(bob, path) == "you" and bob.post("{path}/accept", "").status() == 200
+    path = path_of(made)
+    expect waiting_at(earlier, path) == "you" and earlier.post("{path}/accept", "").status() == 200
 
-    expect challenge(bob, "cy@home").status() == 201
-    expect refusal(challenge(bob, "bob@example.com")) == "422 own_name"
-    expect refusal(challenge(bob, "nobody@example.com")) == "422 unknown_opponent"
+    expect challenge(earlier, "cy@home").status() == 201
+    expect refusal(challenge(earlier, "bob@example.com")) == "422 own_name"
+    expect refusal(challenge(earlier, "nobody@example.com")) == "422 unknown_opponent"
   })
 }
 
 // Returns the path of a match against Ann. Each one has the same rows.
-fn same_rows(ann: TestClient, cleaner: TestClient, name: Str, faults: Str, steps: Str) -> Text {
+fn same_rows(ann: TestClient, cleaner: TestClient, faults: Str, steps: Str) -> Text {
   for seed in [1, 2] { Random.below.answer_next(seed) }
-  path = arrange(ann, cleaner, name)
+  path = arrange(ann, cleaner)
   expect ann.post("{path}/faults", faults).status() == 200
   expect cleaner.put("{path}/steps", steps).status() == 200
   path
@@ -751,13 +761,13 @@ test "a debrief doesn't tell what the opponent's moves are, or how many" with sc
   comma = `{"kind":"decimal_comma","column":"price_usd","percent":100}`
   by_carrier =
     ["post", "courier", "freight"].map(it => comma.replace("}", ",\"carrier\":\"{it}\"}"))
-  (one_fault, three_faults) = ("\{\"faults\":[{comma}]}", "\{\"faults\":[{by_carrier.join(",")}]}")
+  (one_fault, three_faults) = (fault_list([comma]), fault_list(by_carrier.map(it => it[..])))
   mend = `{"repair":{"do":"replace","column":"price_usd","find":",","text":"."}}`
   with_server(() => {
     (ann, bo, cy, di) = (sign_up("ann"), sign_up("bo"), sign_up("cy"), sign_up("di"))
-    plain = same_rows(ann, bo, "bo", one_fault, step_list([mend]))
-    more_faults = same_rows(ann, cy, "cy", three_faults, step_list([mend]))
-    more_steps = same_rows(ann, di, "di", one_fault, step_list([merge, mend, mend]))
+    plain = same_rows(ann, bo, one_fault, step_list([mend]))
+    more_faults = same_rows(ann, cy, three_faults, step_list([mend]))
+    more_steps = same_rows(ann, di, one_fault, step_list([merge, mend, mend]))
     skip_ahead(day)
     debrief = "/nights/1/debrief"
     expect bo.get(plain + debrief).int_at("by_step.0.rescued") == 500
@@ -788,7 +798,7 @@ test "a debrief that's read while the steps change is the same for every reader"
 test "a player who leaves is withdrawn from a match that hasn't begun" with scenarios {
   with_server(() => {
     (ann, bo) = (sign_up("ann"), sign_up("bo"))
-    path = arrange(ann, bo, "bo")
+    path = arrange(ann, bo)
     expect bo.delete("/me").status() == 204
     expect becomes_true(1m, () => ann.get(path).status() == 404)
   })
@@ -797,7 +807,7 @@ test "a player who leaves is withdrawn from a match that hasn't begun" with scen
 test "a match can't begin just after its cleaner has left" with scenarios {
   with_server(() => {
     (ann, bo) = (sign_up("ann"), sign_up("bo"))
-    path = arrange(ann, bo, "bo")
+    path = arrange(ann, bo)
     simulate(only: [], () => {
       expect bo.delete("/me").status() == 204
       expect ann.post("{path}/faults", all_in_grams).status() == 404
@@ -809,7 +819,7 @@ test "a match can't begin just after its cleaner has left" with scenarios {
 test "whoever leaves before a match begins, it's gone at once from its routes" with scenarios {
   with_server(() => {
     (ann, bo) = (sign_up("ann"), sign_up("bo"))
-    path = "/matches/{challenge(ann, "bo").text_at("id")}"
+    path = path_of(challenge(ann, "bo"))
     if each(false, true) { _ = bo.post("{path}/accept", "") }
     (leaver, other) = each((ann, bo), (bo, ann))
     requests = [
@@ -876,7 +886,7 @@ test "a challenge waits for the player who was challenged" with scenarios {
   with_server(() => {
     (ann, bo) = (sign_up("ann"), sign_up("bo"))
     made = challenge(ann, "bo")
-    path = "/matches/{made.text_at("id")}"
+    path = path_of(made)
     expect waiting(made) == "opponent"
     expect waiting_at(bo, path) == "you" and waiting_at(ann, path) == "opponent"
     expect filtered_lists(bo) == [bo.get("/matches").body, no_matches]
@@ -890,7 +900,7 @@ test "a challenge waits for the player who was challenged" with scenarios {
 test "an accepted match waits for the spoiler, until their faults are taken" with scenarios {
   with_server(() => {
     (ann, bo) = (sign_up("ann"), sign_up("bo"))
-    path = "/matches/{challenge(ann, "bo").text_at("id")}"
+    path = path_of(challenge(ann, "bo"))
     expect waiting(bo.post("{path}/accept", "")) == "opponent"
     expect waiting_at(ann, path) == "you"
 
@@ -903,7 +913,7 @@ test "an accepted match waits for the spoiler, until their faults are taken" wit
 test "a spoiled match waits for the cleaner, whenever they have no steps in" with scenarios {
   with_server(() => {
     (ann, bo) = (sign_up("ann"), sign_up("bo"))
-    path = arrange(ann, bo, "bo")
+    path = arrange(ann, bo)
     expect ann.post("{path}/faults", all_in_cents).status() == 200
     expect waiting_at(bo, path) == "you"
     expect bo.post("{path}/preview", delete_all).status() == 200
@@ -924,7 +934,7 @@ test "a spoiled match waits for the cleaner, whenever they have no steps in" wit
 test "the spoiler isn't told whether the cleaner has steps in" with scenarios {
   with_server(() => {
     (ann, bo) = (sign_up("ann"), sign_up("bo"))
-    path = arrange(ann, bo, "bo")
+    path = arrange(ann, bo)
     spoiled = ann.post("{path}/faults", all_in_cents)
     expect waiting(spoiled) == "null"
     for steps in [delete_all, step_list([])] {
@@ -941,7 +951,7 @@ test "a finished match waits for nobody, and the next for its new spoiler" with 
     skip_ahead(day * 7)
     expect waiting_at(ann, path) == "null" and waiting_at(bo, path) == "null"
 
-    again = "/matches/{challenge(ann, "bo").text_at("id")}"
+    again = path_of(challenge(ann, "bo"))
     expect bo.get(again).text_at("spoiler") == "bo" and waiting_at(bo, again) == "you"
     expect waiting(bo.post("{again}/accept", "")) == "you"
     expect waiting_at(ann, again) == "opponent"
@@ -988,12 +998,11 @@ test "answering challenges between pages skips and repeats none" with scenarios 
   (method, part, status) = each(("POST", "/accept", 200), ("DELETE", "", 204))
   with_server(() => {
     bo = busy_bo()
-    all = bo.get("/matches")
+    ids = ids_on(bo.get("/matches"))
     first = bo.get("/matches?waiting_for=you&limit=1")
     expect rivals(first) == ["di"]
-    for i in [1, 2] {
-      expect bo.call(method, "/matches/{all.text_at("matches.{i}.id")}{part}", "").status()
-        == status
+    for id in ids[1..3] {
+      expect bo.call(method, match_path(id) + part, "").status() == status
     }
 
     second = bo.get("/matches?waiting_for=you&limit=1&from={first.text_at("next")}")
@@ -1047,7 +1056,7 @@ test "a match that has begun still waits for its cleaner after the spoiler leave
 test "a match that an older version stored says whose move it is" with scenarios {
   with_upgraded_server(old_store, () => {
     bo = log_in("bo")
-    path = "/matches/{bo.get("/matches").text_at("matches.0.id")}"
+    path = newest_match(bo)
     expect waiting_at(bo, path) == "null"
     expect bo.put("{path}/steps", step_list([])).status() == 200
     expect waiting_at(bo, path) == "you"
@@ -1057,24 +1066,24 @@ test "a match that an older version stored says whose move it is" with scenarios
 test "a match that still waits is on one page, whatever moves race with the reads" with scenarios {
   with_server(() => {
     bo = busy_bo()
-    (all, ann, eve) = (bo.get("/matches"), log_in("ann"), log_in("eve"))
-    (with_eve, with_di) = (all.text_at("matches.0.id"), all.text_at("matches.1.id"))
+    (ids, ann, eve) = (ids_on(bo.get("/matches")), log_in("ann"), log_in("eve"))
+    [with_eve, with_di, with_cy, with_ann] = ids else panic("he has four matches")
     (listed, statuses) = simulate(
       only: [],
       () => tasks.all(
         () => ids_in_pages(bo, "waiting_for=you", 1),
         () => tasks.all(
-          () => bo.post("/matches/{with_di}/accept", "").status(),
-          () => eve.post("/matches/{with_eve}/accept", "").status(),
-          () => ann.delete("/matches/{all.text_at("matches.3.id")}").status(),
+          () => bo.post("{match_path(with_di)}/accept", "").status(),
+          () => eve.post("{match_path(with_eve)}/accept", "").status(),
+          () => ann.delete(match_path(with_ann)).status(),
         ),
       ),
     )
 
     expect statuses == (200, 200, 204)
-    expect listed.has(all.text_at("matches.2.id"))
-    expect listed == ids_on(all).filter(id => listed.has(id))
-    expect ids_in_pages(bo, "waiting_for=you", 1) == [with_eve, all.text_at("matches.2.id")]
+    expect listed.has(with_cy)
+    expect listed == ids.filter(id => listed.has(id))
+    expect ids_in_pages(bo, "waiting_for=you", 1) == [with_eve, with_cy]
   })
 }
 
@@ -1105,24 +1114,24 @@ fn longest_steps() -> Text {
 test "long steps make a page short, and following next still gives each match once" with scenarios {
   set_time_limit(2m)
   with_server(() => {
-    bob = sign_up("bob")
+    bo = sign_up("bo")
     var made = List<Text>()
     for i in 0..45 {
       wait(10m, jumps: 1)  // Sign-ups have a rate limit.
       rival = sign_up("rival{i}")
-      path = arrange(rival, bob, "bob")
+      path = arrange(rival, bo)
       made.push(rival.post("{path}/faults", all_in_cents).text_at("id"))
     }
 
     // A match that's in a filtered list shows no steps, so those pages are full.
-    expect ids_in_pages(bob, "waiting_for=you", 40) == made.reversed()
+    expect ids_in_pages(bo, "waiting_for=you", 40) == made.reversed()
 
     for id in made {
-      expect bob.put("/matches/{id}/steps", longest_steps()).status() == 200
+      expect bo.put("{match_path(id)}/steps", longest_steps()).status() == 200
     }
 
-    first = bob.get("/matches?limit=50")
-    rest = bob.get("/matches?limit=50&from={first.text_at("next")}")
+    first = bo.get("/matches?limit=50")
+    rest = bo.get("/matches?limit=50&from={first.text_at("next")}")
     expect first.int_at("matches.size") == 34 and rest.json_at("next") == "null"
     expect ids_on(first) + ids_on(rest) == made.reversed()
   })
@@ -1147,7 +1156,7 @@ fn ModelMatch.told_to(self, member: Member) -> Str {
 
 // Makes the next move in a match that isn't over. Once the faults are in, steps go in and out.
 fn ModelMatch.advance(edit self, clients: [TestClient]) {
-  path = "/matches/{@id}"
+  path = match_path(@id)
   (reply, stage) = match @stage {
     :invited => (clients[Int(@challenged)].post("{path}/accept", ""), Stage.spoiling)
     :spoiling => (clients[Int(@spoiler)].post("{path}/faults", all_in_grams), Stage.no_steps)
@@ -1182,7 +1191,7 @@ fn act(action: Action, clients: [TestClient], edit model: List<ModelMatch>) {
     }
     :withdraw(member) => {
       at = model.find_where(it => it.has(member) and it.stage is :invited | :spoiling) else return
-      expect clients[Int(member)].delete("/matches/{model.remove(at).id}").status() == 204
+      expect clients[Int(member)].delete(match_path(model.remove(at).id)).status() == 204
     }
     :week => {
       skip_ahead(day * 8)
@@ -1210,7 +1219,7 @@ test "the field and the filter agree with a plain list" (actions: Actions) with 
         (player, mine) = (clients[Int(member)], model.reversed().filter(it => it.has(member)))
         expect ids_on(player.get("/matches")) == mine.map(it => it.id)
         for game in mine {
-          expect waiting(player.get("/matches/{game.id}")) == game.told_to(member)
+          expect waiting(player.get(match_path(game.id))) == game.told_to(member)
         }
 
         for whom in ["you", "opponent"] {
@@ -1240,7 +1249,7 @@ test "nobody else can tell which steps the cleaner has in, if any, before the ni
   commas = all_in_grams.replace("in_grams", "decimal_comma")
   two_worlds.run(with_server, worlds => {
     (ann, bo, cy) = (sign_up("ann"), sign_up("bo"), sign_up("cy"))
-    path = arrange(ann, bo, "bo")
+    path = arrange(ann, bo)
     expect ann.post("{path}/faults", commas).status() == 200
     _ = worlds.secretly_either(
       owner: bo,
@@ -1260,7 +1269,7 @@ test "nobody else can tell which faults made the sample and the report" with sce
   set_time_limit(10m)
   two_worlds.run(with_server, worlds => {
     (ann, bo, cy) = (sign_up("ann"), sign_up("bo"), sign_up("cy"))
-    path = arrange(ann, bo, "bo")
+    path = arrange(ann, bo)
     spoiled = worlds.secretly_either(
       owner: ann,
       outsiders: [bo, cy, anonymous()],
@@ -1295,8 +1304,8 @@ test "neither player can tell what the hidden rows are before their night" with 
       () => matches_from_seed(ann, cy, 3),
     )
 
-    _ = di.post("/matches/{di.get("/matches").text_at("matches.0.id")}/accept", "")
-    path = "/matches/{made.text_at("id")}"
+    _ = di.post("{newest_match(di)}/accept", "")
+    path = path_of(made)
     _ = bo.post("{path}/accept", "")
     _ = ann.get("{path}/sample")
     for percent in 1..=10 {
@@ -1314,7 +1323,7 @@ test "other people can't tell that a match exists" with scenarios {
   two_worlds.run(with_server, worlds => {
     (ann, _, cy, _) = (sign_up("ann"), sign_up("bo"), sign_up("cy"), sign_up("di"))
     made = worlds.secretly(owner: ann, outsiders: [cy, anonymous()], () => challenge(ann, "bo"))
-    try_moves(cy, "/matches/{made.text_at("id")}")
+    try_moves(cy, path_of(made))
     expect challenge(cy, "ann").status() == 201
   })
 }
@@ -1331,13 +1340,13 @@ test "anyone can read the rules" with scenarios {
 // A customer is three people who play each other. The next two tests find each route by themselves.
 fn set_up_customer(name: Str) -> Customer {
   (host, rival, friend) = (sign_up(name), sign_up("{name}-rival"), sign_up("{name}-friend"))
-  path = arrange(host, rival, "{name}-rival")
+  path = arrange(host, rival)
   _ = host.post("{path}/faults", all_in_grams)
   _ = rival.post("{path}/preview", to_kilograms)
   _ = rival.put("{path}/steps", to_kilograms)
 
   // These two can still be withdrawn, and the second can be accepted.
-  _ = arrange(host, friend, "{name}-friend")
+  _ = arrange(host, friend)
   _ = challenge(friend, "{name}-rival")
 
   spare = log_in(name)
@@ -1360,7 +1369,7 @@ test "each route keeps one group's matches from another" with scenarios {
 // This moves the clock, which would end the other customer's match too, so it's kept apart.
 fn set_up_finished_match(name: Str) -> Customer {
   (host, rival) = (sign_up(name), sign_up("{name}-rival"))
-  path = arrange(host, rival, "{name}-rival")
+  path = arrange(host, rival)
   _ = host.post("{path}/faults", all_in_grams)
   sign = `{"repair":{"do":"set","column":"note","text":"NAME"}}`.replace("NAME", name)
   _ = rival.put("{path}/steps", step_list([sign]))

@@ -38,12 +38,12 @@ fn join(url: Url, name: Str) -> web.Client {
 fn repeated(item: Str, count: Size) -> Text { List.filled(count, item).join(",") }
 
 // Eight faults can't all be sure to strike a sample, so this tries new matches until they do.
-fn spoiled_match(ann: web.Client, bob: web.Client) -> Text {
+fn spoiled_match(ann: web.Client, bo: web.Client) -> Text {
   fault = `{"kind":"near_duplicate","column":"customer","percent":12}`
   faults: Text = "\{\"faults\":[{repeated(fault, 8)}]}"
   for _ in 0..20 {
-    id = ann.post_json<Started>("/matches", `{"opponent":"bob"}`).id
-    _ = bob.post("/matches/{id}/accept", :json("\{}"))
+    id = ann.post_json<Started>("/matches", `{"opponent":"bo"}`).id
+    _ = bo.post("/matches/{id}/accept", :json("\{}"))
     _ = ann.post("/matches/{id}/faults", :json(faults)) catch e {
       if e.status != 422 { fail e }
       _ = ann.request("/matches/{id}", web.Request { method: "DELETE" })
@@ -120,24 +120,21 @@ fn read_last_night(player: web.Client, id: Str) {
 fn main() {
   url = settings.url("URL") else panic("URL isn't set")
   var server = start()
-  (ann, bob) = (join(url, "ann"), join(url, "bob"))
-  id = spoiled_match(ann, bob)
-  sample = bob.get_json<Table>("/matches/{id}/sample")
+  (ann, bo) = (join(url, "ann"), join(url, "bo"))
+  id = spoiled_match(ann, bo)
+  sample = bo.get_json<Table>("/matches/{id}/sample")
   if sample.rows.size < 48 { panic("a fault left no trace") }
 
-  preview = bob.post_json<Table>("/matches/{id}/preview", longest_steps())
+  preview = bo.post_json<Table>("/matches/{id}/preview", longest_steps())
   if not preview.rows.all(row => row[1].count("#") == 20) { panic("a step didn't run") }
   if not preview.rows.all(row => row[1].size == 100) { panic("a name wasn't cut short") }
-  _ = bob.request("/matches/{id}/steps", web.Request {
-    method: "PUT",
-    body: :json(longest_steps()),
-  })
+  _ = bo.request("/matches/{id}/steps", web.Request { method: "PUT", body: :json(longest_steps()) })
 
   // The match is really on the disk.
   _ = exec.stop(server, :kill, 0s)
   server = start()
-  if bob.get_json<Table>("/matches/{id}/sample") != sample { panic("the sample has changed") }
-  if bob.get_json<Submitted>("/matches/{id}").steps.size != 20 { panic("the steps are lost") }
+  if bo.get_json<Table>("/matches/{id}/sample") != sample { panic("the sample has changed") }
+  if bo.get_json<Submitted>("/matches/{id}").steps.size != 20 { panic("the steps are lost") }
 
   _ = exec.stop(server, :kill, 0s)
   play_the_week(id)
