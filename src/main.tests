@@ -7,47 +7,29 @@ import time
 import server/access_test { Customer }
 import server/request_search
 import server/scenarios {
-  Reply, TestClient, anonymous, as_user, becomes_true, day, kill, move_clock, power_loss, start,
-  wait,
+  Reply, TestClient, anonymous, becomes_true, day, kill, move_clock, power_loss, start, wait,
 }
 import server/two_worlds
+import ./scenes/helpers {
+  all_in_cents, all_in_grams, arrange, challenge, delete_all, fault_list, log_in, match_path,
+  merge_on_id, newest_match, path_of, refusal, reports, sign_up, skip_ahead, spoiled_match,
+  step_list, to_dollars, to_kilograms, waiting, waiting_at,
+}
 
-fn with_server(scenario: fn()) { scenarios.run(main, scenario) }
+pub fn with_server(scene: fn()) { scenarios.run(main, scene) }
+
+// The scene starts the server itself, once it has set the clock or the disk.
+pub fn with_stopped_server(scene: fn()) { scenarios.run(main, autostart: false, scene) }
 
 // Starts the server on 3 March at 10:00, on a store that an older version wrote.
 fn with_upgraded_server(store: [(Str, [u8])], scenario: fn()) {
-  scenarios.run(main, autostart: false, () => {
+  with_stopped_server(() => {
     for (name, contents) in store { scenarios.write_file("data/{name}", contents) }
     move_clock(day * 2 + 1h)
     start([])
     scenario()
   })
 }
-
-fn sign_up(name: Str) -> TestClient {
-  as_user(name).with_login(anonymous().post("/join", "name={name}&password={name}+password", :form))
-}
-
-fn log_in(name: Str) -> TestClient {
-  as_user(name)
-    .with_login(anonymous().post("/login", "name={name}&password={name}+password", :form))
-}
-
-fn challenge(player: TestClient, opponent: Str) -> Reply {
-  player.post("/matches", json.object().put("opponent", opponent).finish())
-}
-
-fn match_path(id: Str) -> Text { "/matches/{id}" }
-
-// Returns the path of the match that a reply shows.
-fn path_of(reply: Reply) -> Text { match_path(reply.text_at("id")) }
-
-// Returns the path of the player's newest match.
-fn newest_match(player: TestClient) -> Text {
-  match_path(player.get("/matches").text_at("matches.0.id"))
-}
-
-fn refusal(reply: Reply) -> Text { "{reply.status()} {reply.text_at("error")}" }
 
 test "a challenge needs another player, and survives a crash" with scenarios {
   with_server(() => {
@@ -94,13 +76,6 @@ test "two players who challenge each other at once get one match" with scenarios
   })
 }
 
-// Returns the path of a new match, which the opponent has accepted.
-fn arrange(challenger: TestClient, opponent: TestClient) -> Text {
-  path = path_of(challenge(challenger, opponent.name))
-  expect opponent.post("{path}/accept", "").text_at("phase") == "spoiling"
-  path
-}
-
 test "only the opponent accepts a challenge, and only once" with scenarios {
   with_server(() => {
     (ann, bo, cy) = (sign_up("ann"), sign_up("bo"), sign_up("cy"))
@@ -145,9 +120,6 @@ test "matches are listed newest first, and 20 challenges may be open" with scena
   })
 }
 
-const all_in_grams = `{"faults":[{"kind":"in_grams","column":"weight_kg","percent":100}]}`
-const all_in_cents = `{"faults":[{"kind":"in_cents","column":"price_usd","percent":100}]}`
-
 test "the cleaner sees the sample once it's spoiled, and not the faults" with scenarios {
   with_server(() => {
     (ann, bo) = (sign_up("ann"), sign_up("bo"))
@@ -186,8 +158,6 @@ test "unfair faults are refused with a reason, and the spoiler may try again" wi
     expect ann.post(path, all_in_grams).status() == 200
   })
 }
-
-fn fault_list(faults: [Str]) -> Text { "\{\"faults\":[{faults.join(",")}]}" }
 
 test "two shifts that could strike one parcel are refused" with scenarios {
   post = `{"kind":"shifted_columns","column":"price_usd","percent":90,"carrier":"post"}`
@@ -249,9 +219,6 @@ test "a match is either withdrawn or spoiled, when both happen at once" with sce
   })
 }
 
-const to_kilograms = `{"steps":[{"repair":{"do":"divide","column":"weight_kg","by":1000}}]}`
-const delete_all = `{"steps":[{"repair":{"do":"delete_row"}}]}`
-
 test "the cleaner can try steps on the sample, and replace their own" with scenarios {
   with_server(() => {
     (ann, bo) = (sign_up("ann"), sign_up("bo"))
@@ -272,35 +239,6 @@ test "the cleaner can try steps on the sample, and replace their own" with scena
     expect bo.get(path).text_at("steps.0.repair.do") == "divide"
     expect ann.get(path).json_at("steps") == "null"
   })
-}
-
-// Scenes start on 1 March at 09:00, so this match's first night is 15 hours away.
-fn spoiled_match(ann: TestClient, bo: TestClient) -> Text {
-  path = arrange(ann, bo)
-  expect ann.post("{path}/faults", all_in_grams).text_at("next_night") == "2027-03-02T00:00:00.000Z"
-  path
-}
-
-// Lets time pass with the server up. It goes in jumps, so that no night is reached very late.
-fn skip_ahead(span: Duration) {
-  var left = span
-  while left > 0s {
-    jump = min(left, 8h)
-    move_clock(jump)
-    wait(3s)  // The nightly job notices within 2 s.
-    left -= jump
-  }
-}
-
-// Each night's cells rescued, left wrong and damaged, and the cleaner's points.
-fn reports(player: TestClient, path: Str) -> List<[Int; 4]> {
-  reply = player.get("{path}/nights")
-  List.filled_by(reply.int_at("nights.size"), i => [
-    reply.int_at("nights.{i}.cells.rescued"),
-    reply.int_at("nights.{i}.cells.left_wrong"),
-    reply.int_at("nights.{i}.cells.damaged"),
-    reply.int_at("nights.{i}.cleaner_points"),
-  ])
 }
 
 test "each night scores the steps that were in at midnight" with scenarios {
@@ -341,7 +279,7 @@ fn come_back(january: Int, at: Duration) {
 
 // Ann puts every price in cents on 11 January at 10:00. The scene gets her, Bo and their match.
 fn with_january_match(scene: fn(TestClient, TestClient, Text)) {
-  scenarios.run(main, autostart: false, () => {
+  with_stopped_server(() => {
     come_back(11, 10h)
     (ann, bo) = (sign_up("ann"), sign_up("bo"))
     path = arrange(ann, bo)
@@ -354,8 +292,6 @@ fn night_times(player: TestClient, path: Str) -> List<Text> {
   reply = player.get("{path}/nights")
   List.filled_by(reply.int_at("nights.size"), i => reply.text_at("nights.{i}.at"))
 }
-
-const to_dollars = `{"steps":[{"repair":{"do":"divide","column":"price_usd","by":100}}]}`
 
 test "the cleaner still has their week after an outage" with scenarios {
   with_january_match((_, bo, path) => {
@@ -515,18 +451,15 @@ test "a finished match shows both sides' moves, and the next one swaps the roles
 }
 
 const all_copied = `{"faults":[{"kind":"near_duplicate","column":"depot","percent":100}]}`
-const merge = `{"repair":{"do":"merge_duplicates","on":["id"]}}`
-
-fn step_list(steps: [Str]) -> Text { "\{\"steps\":[{steps.join(",")}]}" }
 
 // Plays two nights against a copy of every row. The copies are merged, and on the second night
 // every row is then deleted.
 fn merged_then_deleted(ann: TestClient, bo: TestClient) -> Text {
   path = arrange(ann, bo)
   expect ann.post("{path}/faults", all_copied).status() == 200
-  expect bo.put("{path}/steps", step_list([merge])).status() == 200
+  expect bo.put("{path}/steps", step_list([merge_on_id])).status() == 200
   skip_ahead(day)
-  expect bo.put("{path}/steps", step_list([merge, `{"repair":{"do":"delete_row"}}`])).status()
+  expect bo.put("{path}/steps", step_list([merge_on_id, `{"repair":{"do":"delete_row"}}`])).status()
     == 200
   skip_ahead(day)
   path
@@ -767,7 +700,7 @@ test "a debrief doesn't tell what the opponent's moves are, or how many" with sc
     (ann, bo, cy, di) = (sign_up("ann"), sign_up("bo"), sign_up("cy"), sign_up("di"))
     plain = same_rows(ann, bo, one_fault, step_list([mend]))
     more_faults = same_rows(ann, cy, three_faults, step_list([mend]))
-    more_steps = same_rows(ann, di, one_fault, step_list([merge, mend, mend]))
+    more_steps = same_rows(ann, di, one_fault, step_list([merge_on_id, mend, mend]))
     skip_ahead(day)
     debrief = "/nights/1/debrief"
     expect bo.get(plain + debrief).int_at("by_step.0.rescued") == 500
@@ -860,20 +793,6 @@ test "a match plays out after a player has left" with scenarios {
       expect newcomer.get("{path}{part}").status() == 404
     }
   })
-}
-
-fn waiting(reply: Reply) -> Text { reply.json_at("waiting_for").trim_chars(`"`) }
-
-// Returns a match's `waiting_for`, which has to be the same by itself and in the player's lists.
-fn waiting_at(player: TestClient, path: Str) -> Text {
-  shown = player.get(path)
-  expect player.get("/matches").contains(shown.body)
-  for whom in ["you", "opponent"] {
-    is_listed = player.get("/matches?waiting_for={whom}").contains(shown.text_at("id"))
-    expect is_listed == (waiting(shown) == whom)
-  }
-
-  waiting(shown)
 }
 
 const no_matches = `{"matches":[],"next":null}`
