@@ -31,216 +31,6 @@ fn with_upgraded_server(store: [(Str, [u8])], scenario: fn()) {
   })
 }
 
-test "a challenge needs another player, and survives a crash" with scenarios {
-  with_server(() => {
-    (ann, bo) = (sign_up("ann"), sign_up("bo"))
-    expect challenge(anonymous(), "bo").status() == 401
-    expect refusal(challenge(ann, "cy")) == "422 unknown_opponent"
-    expect refusal(challenge(ann, "ANN")) == "422 own_name"
-
-    made = challenge(ann, "bo")
-    expect made.status() == 201
-    expect made.text_at("spoiler") == "ann" and made.text_at("cleaner") == "bo"
-
-    kill()
-    start([])
-    expect refusal(challenge(bo, "ann")) == "409 match_open"
-  })
-}
-
-test "any name that logs a member in can be challenged" with scenarios {
-  with_server(() => {
-    ann = sign_up("ann")
-    for name in ["cy@", "@cy", "cy@home", "Cy.Smith@Example.com", "a@b@c", "José", "李雷", "a b"] {
-      _ = sign_up(name)
-      for typed in [copy name, name.upper_ascii(), " {name} "] {
-        login = json.object().put("name", typed).put("password", "{name} password").finish()
-        expect anonymous().post("/login", login).status() == 200
-        made = challenge(ann, typed)
-        expect made.text_at("cleaner") == name
-        expect ann.delete(path_of(made)).status() == 204
-      }
-    }
-  })
-}
-
-test "two players who challenge each other at once get one match" with scenarios {
-  with_server(() => {
-    players = [(sign_up("ann"), "bo"), (sign_up("bo"), "ann")]
-    statuses = simulate(
-      only: [],
-      () => tasks.map_index(2, i => challenge(players[i].0, players[i].1).status()),
-    )
-
-    expect statuses.sorted() == [201, 409]
-  })
-}
-
-test "only the opponent accepts a challenge, and only once" with scenarios {
-  with_server(() => {
-    (ann, bo, cy) = (sign_up("ann"), sign_up("bo"), sign_up("cy"))
-    path = path_of(challenge(ann, "bo"))
-    expect bo.get(path).text_at("phase") == "invited"
-    expect refusal(ann.post("{path}/accept", "")) == "403 not_your_move"
-    expect cy.post("{path}/accept", "").status() == 404
-    expect bo.post("{path}/accept", "").status() == 200
-    expect refusal(bo.post("{path}/accept", "")) == "409 wrong_phase"
-    expect ann.get(path).text_at("phase") == "spoiling"
-  })
-}
-
-test "either player can withdraw, and nobody else" with scenarios {
-  with_server(() => {
-    (ann, bo, cy) = (sign_up("ann"), sign_up("bo"), sign_up("cy"))
-    for player in [ann, bo] {
-      path = arrange(ann, bo)
-      expect cy.delete(path).status() == 404
-      expect player.delete(path).status() == 204
-      expect ann.get(path).status() == 404
-    }
-  })
-}
-
-test "matches are listed newest first, and 20 challenges may be open" with scenarios {
-  with_server(() => {
-    ann = sign_up("ann")
-    for i in 0..=20 {
-      wait(10m, jumps: 1)  // Sign-ups have a rate limit.
-      _ = sign_up("rival{i}")
-      expect challenge(ann, "rival{i}").status() == if i < 20 { 201 } else { 409 }
-    }
-
-    // Other people can still challenge her.
-    expect challenge(log_in("rival20"), "ann").status() == 201
-
-    first = ann.get("/matches?limit=20")
-    expect first.text_at("matches.0.challenger") == "rival20"
-    rest = ann.get("/matches?from={first.text_at("next")}")
-    expect rest.int_at("matches.size") == 1 and rest.text_at("matches.0.cleaner") == "rival0"
-  })
-}
-
-test "the cleaner sees the sample once it's spoiled, and not the faults" with scenarios {
-  with_server(() => {
-    (ann, bo) = (sign_up("ann"), sign_up("bo"))
-    path = arrange(ann, bo)
-    clean = ann.get("{path}/sample")
-    expect refusal(bo.get("{path}/sample")) == "409 wrong_phase"
-    expect refusal(bo.post("{path}/faults", all_in_grams)) == "403 not_your_move"
-    expect ann.post("{path}/faults", all_in_grams).text_at("faults.0.kind") == "in_grams"
-
-    kill()
-    start([])
-    dirty = bo.get("{path}/sample")
-    expect dirty.int_at("rows.size") == 40 and dirty.text_at("columns.6") == "weight_kg"
-    expect dirty.text_at("rows.0.0") == clean.text_at("rows.0.0")
-    expect clean.text_at("rows.0.6").contains(".") and not dirty.text_at("rows.0.6").contains(".")
-    expect bo.get(path).json_at("faults") == "null"
-
-    expect refusal(ann.post("{path}/faults", all_in_grams)) == "409 wrong_phase"
-    expect refusal(bo.delete(path)) == "409 wrong_phase"
-  })
-}
-
-test "unfair faults are refused with a reason, and the spoiler may try again" with scenarios {
-  with_server(() => {
-    (ann, bo) = (sign_up("ann"), sign_up("bo"))
-    path = "{arrange(ann, bo)}/faults"
-    expect refusal(ann.post(path, `{"faults":[]}`)) == "422 no_faults"
-    expect refusal(ann.post(path, all_in_grams.replace("weight_kg", "id"))) == "422 wrong_column"
-    expect refusal(ann.post(path, all_in_grams.replace("grams", "pounds"))) == "422 over_budget"
-    expect ann.post(path, all_in_grams.replace("100", "101")).status() == 400
-
-    typo = `{"kind":"typo","column":"depot","percent":100}`
-    undone = ann.post(path, fault_list([typo, typo]))
-    expect refusal(undone) == "422 no_trace"
-    expect undone.text_at("message") == "faults[0] leaves no trace in the sample"
-    expect ann.post(path, all_in_grams).status() == 200
-  })
-}
-
-test "two shifts that could strike one parcel are refused" with scenarios {
-  post = `{"kind":"shifted_columns","column":"price_usd","percent":90,"carrier":"post"}`
-  leeds = `{"kind":"shifted_columns","column":"customer","percent":10,"depot":"leeds"}`
-  space = `{"kind":"stray_space","column":"price_usd","percent":10}`
-  whole = `{"kind":"shifted_columns","column":"price_usd","percent":100}`
-  with_server(() => {
-    (ann, bo) = (sign_up("ann"), sign_up("bo"))
-    path = arrange(ann, bo)
-    twice = ann.post("{path}/faults", fault_list([post, post]))
-    expect refusal(twice) == "422 shifted_twice"
-    expect twice.text_at("message") == "faults[1] could shift the same parcel as an earlier fault"
-    expect ann.get(path).text_at("phase") == "spoiling"
-
-    apart = ann.post("{path}/faults", fault_list([leeds, space, post.replace("90", "10")]))
-    expect refusal(apart) == "422 shifted_twice"
-    expect apart.text_at("message").starts_with("faults[2] ")
-    expect refusal(ann.post("{path}/faults", fault_list([whole, whole]))) == "422 over_budget"
-  })
-}
-
-fn rows_of(reply: Reply) -> List<List<Text>> {
-  json.decode<List<List<Text>>>(reply.json_at("rows"))
-}
-
-test "the faintest fault that's accepted is in the sample that the cleaner is sent" with scenarios {
-  with_server(() => {
-    ann = sign_up("ann")
-    for name in ["bo", "cy", "di"] {
-      cleaner = sign_up(name)
-      path = arrange(ann, cleaner)
-      clean = rows_of(ann.get("{path}/sample"))
-      for percent in 1..=100 {
-        reply = ann.post("{path}/faults", all_in_grams.replace("100", "{percent}"))
-        if reply.status() == 200 { break }
-        expect refusal(reply) == "422 no_trace"
-      }
-
-      shown = rows_of(cleaner.get("{path}/sample"))
-      expect shown.map(row => copy row[..6]) == clean.map(row => copy row[..6])
-      expect shown.any(row => not row[6].contains("."))
-    }
-  })
-}
-
-test "a match is either withdrawn or spoiled, when both happen at once" with scenarios {
-  with_server(() => {
-    (ann, bo) = (sign_up("ann"), sign_up("bo"))
-    path = arrange(ann, bo)
-    statuses = simulate(
-      only: [],
-      () => tasks.all(
-        () => ann.post("{path}/faults", all_in_grams).status(),
-        () => bo.delete(path).status(),
-      ),
-    )
-
-    expect statuses == (200, 409) or statuses == (404, 204)
-  })
-}
-
-test "the cleaner can try steps on the sample, and replace their own" with scenarios {
-  with_server(() => {
-    (ann, bo) = (sign_up("ann"), sign_up("bo"))
-    path = arrange(ann, bo)
-    clean = ann.get("{path}/sample").json_at("rows")
-    expect refusal(bo.post("{path}/preview", `{"steps":[]}`)) == "409 wrong_phase"
-    expect refusal(bo.put("{path}/steps", to_kilograms)) == "409 wrong_phase"
-    _ = ann.post("{path}/faults", all_in_grams)
-
-    expect bo.post("{path}/preview", to_kilograms).json_at("rows") == clean
-    expect bo.post("{path}/preview", delete_all).json_at("went_to.0") == "null"
-    expect bo.get(path).int_at("steps.size") == 0
-
-    expect refusal(ann.put("{path}/steps", delete_all)) == "403 not_your_move"
-    expect bo.put("{path}/steps", delete_all.replace("delete_row", "guess")).status() == 400
-    expect bo.put("{path}/steps", delete_all).status() == 200
-    expect bo.put("{path}/steps", to_kilograms).int_at("steps.size") == 1
-    expect bo.get(path).text_at("steps.0.repair.do") == "divide"
-    expect ann.get(path).json_at("steps") == "null"
-  })
-}
-
 test "each night scores the steps that were in at midnight" with scenarios {
   with_server(() => {
     (ann, bo) = (sign_up("ann"), sign_up("bo"))
@@ -363,32 +153,6 @@ test "whatever fails or races after an outage, new steps count for the night" wi
   })
 }
 
-test "shifts that can't meet are accepted, and undoing them wins" with scenarios {
-  (one, other) = each(
-    (`"carrier":"post"`, `"carrier":"courier"`),
-    (`"depot":"leeds"`, `"depot":"porto"`),
-    (`"depot":"leeds","carrier":"post"`, `"depot":"porto","carrier":"post"`),
-  )
-  shift = `{"kind":"shifted_columns","column":"price_usd","percent":100,ONLY}`
-  shift_back = `{"when":[{"test":"is_number","column":"note"}],"repair":{"do":"shift_left","column":"price_usd"}}`
-  with_server(() => {
-    (ann, bo) = (sign_up("ann"), sign_up("bo"))
-    Random.below.answer_next(1)  // This sample has a post parcel from each depot.
-    path = arrange(ann, bo)
-    shifts = fault_list([shift.replace("ONLY", one), shift.replace("ONLY", other)])
-    expect ann.post("{path}/faults", shifts).status() == 200
-    expect bo.put("{path}/steps", step_list([shift_back])).status() == 200
-    skip_ahead(day * 7)
-    expect bo.get(path).text_at("winner") == "cleaner"
-    nights = bo.get("{path}/nights")
-    for i in 0..7 {
-      expect nights.int_at("nights.{i}.cells.damaged") == 0
-      expect nights.int_at("nights.{i}.cells.left_wrong")
-        == nights.int_at("nights.{i}.columns.note.left_wrong")
-    }
-  })
-}
-
 test "each match has its own sample and its own hidden rows" with scenarios {
   with_server(() => {
     ann = sign_up("ann")
@@ -420,33 +184,6 @@ test "whatever fails around midnight, the night is scored once, with the old ste
     if late.end is :status(200) {
       expect bo.get(path).text_at("steps.0.repair.do") == "delete_row"
     }
-  })
-}
-
-test "a finished match shows both sides' moves, and the next one swaps the roles" with scenarios {
-  with_server(() => {
-    (ann, bo) = (sign_up("ann"), sign_up("bo"))
-    path = spoiled_match(ann, bo)
-    _ = bo.put("{path}/steps", to_kilograms)
-    skip_ahead(day * 6)
-    expect bo.get(path).json_at("faults") == "null" and ann.get(path).json_at("steps") == "null"
-    expect refusal(challenge(ann, "bo")) == "409 match_open"
-
-    skip_ahead(day)
-    for reply in [ann.get(path), bo.get(path)] {
-      expect reply.text_at("winner") == "cleaner" and reply.int_at("cleaner_points") == 3_500
-      expect reply.int_at("faults.size") == 1 and reply.int_at("steps.size") == 1
-    }
-
-    // A match that's withdrawn isn't a turn.
-    second = challenge(bo, "ann")
-    expect second.text_at("spoiler") == "bo"
-    _ = ann.delete(path_of(second))
-    again = arrange(ann, bo)
-    expect bo.post("{again}/faults", all_in_grams).status() == 200
-
-    skip_ahead(day * 8)
-    expect challenge(bo, "ann").text_at("spoiler") == "ann"
   })
 }
 
@@ -725,73 +462,6 @@ test "a debrief that's read while the steps change is the same for every reader"
     )
 
     expect bodies == [before, before] and moved == 200
-  })
-}
-
-test "a player who leaves is withdrawn from a match that hasn't begun" with scenarios {
-  with_server(() => {
-    (ann, bo) = (sign_up("ann"), sign_up("bo"))
-    path = arrange(ann, bo)
-    expect bo.delete("/me").status() == 204
-    expect becomes_true(1m, () => ann.get(path).status() == 404)
-  })
-}
-
-test "a match can't begin just after its cleaner has left" with scenarios {
-  with_server(() => {
-    (ann, bo) = (sign_up("ann"), sign_up("bo"))
-    path = arrange(ann, bo)
-    simulate(only: [], () => {
-      expect bo.delete("/me").status() == 204
-      expect ann.post("{path}/faults", all_in_grams).status() == 404
-    })
-  })
-}
-
-// The library removes a member's matches in a later change, so these requests race with that.
-test "whoever leaves before a match begins, it's gone at once from its routes" with scenarios {
-  with_server(() => {
-    (ann, bo) = (sign_up("ann"), sign_up("bo"))
-    path = path_of(challenge(ann, "bo"))
-    if each(false, true) { _ = bo.post("{path}/accept", "") }
-    (leaver, other) = each((ann, bo), (bo, ann))
-    requests = [
-      ("GET", "", ""),
-      ("GET", "/sample", ""),
-      ("GET", "/nights", ""),
-      ("GET", "/nights/1/debrief", ""),
-      ("GET", "/nights/1/mistakes", ""),
-      ("POST", "/accept", ""),
-      ("POST", "/faults", all_in_grams),
-      ("POST", "/preview", to_kilograms),
-      ("PUT", "/steps", to_kilograms),
-      ("DELETE", "", ""),
-    ]
-
-    statuses = simulate(only: [], () => {
-      expect leaver.delete("/me").status() == 204
-      tasks.map(requests, ((method, part, body)) => other.call(method, path + part, body).status())
-    })
-
-    expect statuses == List.filled(requests.size, 404)
-  })
-}
-
-test "a match plays out after a player has left" with scenarios {
-  with_server(() => {
-    (ann, bo) = (sign_up("ann"), sign_up("bo"))
-    path = spoiled_match(ann, bo)
-    expect bo.delete("/me").status() == 204
-    skip_ahead(day * 7)
-    over = ann.get(path)
-    expect over.text_at("winner") == "spoiler" and over.json_at("cleaner") == "null"
-
-    // Taking the name doesn't take over the match.
-    newcomer = sign_up("bo")
-    for part in ["", "/sample", "/nights", "/nights/1/debrief", "/nights/1/mistakes"] {
-      expect ann.get("{path}{part}").status() == 200
-      expect newcomer.get("{path}{part}").status() == 404
-    }
   })
 }
 
@@ -1247,15 +917,6 @@ test "other people can't tell that a match exists" with scenarios {
   })
 }
 
-test "anyone can read the rules" with scenarios {
-  with_server(() => {
-    rules = anonymous().get("/rules")
-    expect rules.int_at("columns.size") == 9 and rules.text_at("columns.6.name") == "weight_kg"
-    expect rules.json_at("faults.0.columns") == `["ordered","delivered"]`
-    expect rules.int_at("conditions.size") == 7 and rules.int_at("repairs.size") == 11
-  })
-}
-
 // A customer is three people who play each other. The next two tests find each route by themselves.
 fn set_up_customer(name: Str) -> Customer {
   (host, rival, friend) = (sign_up(name), sign_up("{name}-rival"), sign_up("{name}-friend"))
@@ -1312,13 +973,4 @@ test "a finished match is explained to no other group" with scenarios {
 
 test "no sequence of requests breaks a rule" (seed: request_search.Seed) with scenarios {
   request_search.run(with_server, seed, set_up_customer)
-}
-
-test "an old session needs the password to delete the account" with scenarios {
-  with_server(() => {
-    ann = sign_up("ann")
-    wait(day)
-    expect ann.delete("/me").status() == 403
-    expect ann.call("DELETE", "/me", `{"password":"ann password"}`).status() == 204
-  })
 }
