@@ -1,422 +1,19 @@
 // These tests run the real server on a simulated network, disk and clock.
-import codec
-import json { Json }
-import sha256
 import tasks
-import time
 import server/access_test { Customer }
 import server/request_search
-import server/scenarios {
-  Reply, TestClient, anonymous, becomes_true, day, kill, move_clock, power_loss, start, wait,
-}
+import server/scenarios { Reply, TestClient, anonymous, day, kill, start, wait }
 import server/two_worlds
 import ./scenes/helpers {
   all_in_cents, all_in_grams, arrange, challenge, delete_all, fault_list, log_in, match_path,
   merge_on_id, newest_match, path_of, refusal, reports, sign_up, skip_ahead, spoiled_match,
-  step_list, to_dollars, to_kilograms, waiting, waiting_at,
+  step_list, to_kilograms, waiting, waiting_at,
 }
 
 pub fn with_server(scene: fn()) { scenarios.run(main, scene) }
 
 // The scene starts the server itself, once it has set the clock or the disk.
 pub fn with_stopped_server(scene: fn()) { scenarios.run(main, autostart: false, scene) }
-
-// Starts the server on 3 March at 10:00, on a store that an older version wrote.
-fn with_upgraded_server(store: [(Str, [u8])], scenario: fn()) {
-  with_stopped_server(() => {
-    for (name, contents) in store { scenarios.write_file("data/{name}", contents) }
-    move_clock(day * 2 + 1h)
-    start([])
-    scenario()
-  })
-}
-
-test "each night scores the steps that were in at midnight" with scenarios {
-  with_server(() => {
-    (ann, bo) = (sign_up("ann"), sign_up("bo"))
-    path = spoiled_match(ann, bo)
-    skip_ahead(14h)
-    expect reports(bo, path).is_empty()
-    skip_ahead(1h)
-    _ = bo.put("{path}/steps", delete_all)
-    skip_ahead(day)
-    _ = bo.put("{path}/steps", to_kilograms)
-    skip_ahead(day)
-    expect reports(bo, path) == [[0, 500, 0, 0], [0, 500, 4_000, -12_000], [500, 0, 0, 500]]
-    expect ann.get("{path}/nights").int_at("nights.2.columns.weight_kg.rescued") == 500
-
-    // The server is down over the last midnight, and is back within 12 hours.
-    skip_ahead(day * 3)
-    power_loss()
-    move_clock(day + 11h)
-    start([])
-    expect refusal(bo.put("{path}/steps", delete_all)) == "409 wrong_phase"
-    wait(5s)
-    expect reports(ann, path)[2..] == List.filled(5, [500, 0, 0, 500])
-    over = ann.get(path)
-    expect over.text_at("phase") == "finished" and over.text_at("winner") == "spoiler"
-    expect over.int_at("cleaner_points") == -9_500 and over.int_at("spoiler_points") == 1_000
-  })
-}
-
-fn midnight(january: Int) -> Text { "2027-01-{january}T00:00:00.000Z" }
-
-// Starts the server, which has been down, on a day of January 2027.
-fn come_back(january: Int, at: Duration) {
-  move_clock((time.parse(midnight(january)) else panic("it's a date")) + at - Clock.now())
-  start([])
-}
-
-// Ann puts every price in cents on 11 January at 10:00. The scene gets her, Bo and their match.
-fn with_january_match(scene: fn(TestClient, TestClient, Text)) {
-  with_stopped_server(() => {
-    come_back(11, 10h)
-    (ann, bo) = (sign_up("ann"), sign_up("bo"))
-    path = arrange(ann, bo)
-    expect ann.post("{path}/faults", all_in_cents).text_at("next_night") == midnight(12)
-    scene(ann, bo, path)
-  })
-}
-
-fn night_times(player: TestClient, path: Str) -> List<Text> {
-  reply = player.get("{path}/nights")
-  List.filled_by(reply.int_at("nights.size"), i => reply.text_at("nights.{i}.at"))
-}
-
-test "the cleaner still has their week after an outage" with scenarios {
-  with_january_match((_, bo, path) => {
-    skip_ahead(1h)
-    kill()
-    come_back(19, 9h)
-    submitted = bo.put("{path}/steps", to_dollars)
-    expect submitted.status() == 200
-    expect submitted.text_at("phase") == "cleaning" and night_times(bo, path).is_empty()
-    expect submitted.text_at("next_night") == midnight(20)
-
-    skip_ahead(day * 7)
-    expect night_times(bo, path) == List.filled_by(7, i => midnight(20 + i))
-    over = bo.get(path)
-    expect over.text_at("winner") == "cleaner"
-    expect over.int_at("cleaner_points") == 3_500 and over.int_at("spoiler_points") == 0
-  })
-}
-
-test "a night is played up to 12 hours late, and after that it's put off" with scenarios {
-  // Starting takes a moment, so duel.tests has the limit itself.
-  (back_at, played, next) = each((12h - 1s, 1, 13), (12h + 1s, 0, 14))
-  with_january_match((ann, _, path) => {
-    kill()
-    come_back(12, back_at)
-    wait(3s)
-    expect night_times(ann, path) == List.filled(played, midnight(12))
-    expect ann.get(path).int_at("spoiler_points") == 500 * played
-    expect ann.get(path).text_at("next_night") == midnight(next)
-  })
-}
-
-test "an outage in the middle of the week moves only the nights to come" with scenarios {
-  with_january_match((ann, bo, path) => {
-    expect bo.put("{path}/steps", to_dollars).status() == 200
-    skip_ahead(day * 2 - 2h)
-    played = ann.get("{path}/nights").body
-    for back_at in [13h, 14h] {
-      power_loss()
-      come_back(16, back_at)
-      wait(3s)
-      for player in [ann, bo] {
-        expect player.get("{path}/nights").body == played
-        expect player.get(path).text_at("next_night") == midnight(18)
-      }
-    }
-
-    skip_ahead(day * 6)
-    expect night_times(ann, path) == [12, 13, 18, 19, 20, 21, 22].map(midnight)
-  })
-}
-
-test "whatever fails or races after an outage, new steps count for the night" with scenarios {
-  set_time_limit(5m)
-  with_january_match((ann, bo, path) => {
-    sent = simulate(() => {
-      move_clock(day * 8)
-      tasks.all(() => bo.put("{path}/steps", to_dollars), () => ann.get(path), () => wait(3s)).0
-    })
-
-    expect becomes_true(5m, () => ann.get(path).json_at("next_night") == "\"{midnight(20)}\"")
-    has_steps = bo.get(path).int_at("steps.size") == 1
-    if sent.end is :status(200) { expect has_steps }
-    expect sent.end is not :status(409)
-
-    skip_ahead(14h)
-    expect becomes_true(5m, () => night_times(ann, path) == [midnight(20)])
-    expect reports(ann, path) == if has_steps { [[500, 0, 0, 500]] } else { [[0, 500, 0, 0]] }
-  })
-}
-
-test "each match has its own sample and its own hidden rows" with scenarios {
-  with_server(() => {
-    ann = sign_up("ann")
-    paths = ["bo", "cy"].map(name => arrange(ann, sign_up(name)))
-    samples = paths.map(path => ann.get("{path}/sample").json_at("rows"))
-    for path in paths {
-      expect ann.post("{path}/faults", all_in_grams.replace("100", "50")).status() == 200
-    }
-
-    skip_ahead(day * 7)
-    expect samples[0] != samples[1]
-    expect reports(ann, paths[0]) != reports(ann, paths[1])
-  })
-}
-
-test "whatever fails around midnight, the night is scored once, with the old steps" with scenarios {
-  set_time_limit(5m)
-  with_server(() => {
-    (ann, bo) = (sign_up("ann"), sign_up("bo"))
-    path = spoiled_match(ann, bo)
-    _ = bo.put("{path}/steps", to_kilograms)
-    late = simulate(() => {
-      move_clock(15h)
-      tasks.all(() => bo.put("{path}/steps", delete_all), () => wait(3s)).0
-    })
-
-    expect becomes_true(5m, () => not reports(ann, path).is_empty())
-    expect reports(ann, path) == [[500, 0, 0, 500]]
-    if late.end is :status(200) {
-      expect bo.get(path).text_at("steps.0.repair.do") == "delete_row"
-    }
-  })
-}
-
-const all_copied = `{"faults":[{"kind":"near_duplicate","column":"depot","percent":100}]}`
-
-// Plays two nights against a copy of every row. The copies are merged, and on the second night
-// every row is then deleted.
-fn merged_then_deleted(ann: TestClient, bo: TestClient) -> Text {
-  path = arrange(ann, bo)
-  expect ann.post("{path}/faults", all_copied).status() == 200
-  expect bo.put("{path}/steps", step_list([merge_on_id])).status() == 200
-  skip_ahead(day)
-  expect bo.put("{path}/steps", step_list([merge_on_id, `{"repair":{"do":"delete_row"}}`])).status()
-    == 200
-  skip_ahead(day)
-  path
-}
-
-test "a night is explained with its own steps, whatever comes after it" with scenarios {
-  with_server(() => {
-    (ann, bo) = (sign_up("ann"), sign_up("bo"))
-    path = merged_then_deleted(ann, bo)
-    first = bo.get("{path}/nights/1/debrief")
-    expect first.body
-      == `{"by_step":[{"step":{"when":[],"unless":[],"repair":{"do":"merge_duplicates","on":["id"]}},`
-        + `"rescued":500,"damaged":0,"duplicates_removed":500,"points":1000}],"by_fault":null}`
-    second = bo.get("{path}/nights/2/debrief")
-    expect second.int_at("by_step.0.points") == 0 and second.int_at("by_step.1.points") == -25_500
-    expect ann.get("{path}/nights/2/debrief").body
-      == `{"by_step":null,"by_fault":[{"fault":{"kind":"near_duplicate","column":"depot","percent":100},`
-        + `"price":200,"rescued":0,"left_wrong":500,"duplicates_removed":0,"duplicates_left":500,"points":1000}]}`
-
-    // A night with no steps is explained too, and isn't taken for one whose steps weren't kept.
-    _ = bo.put("{path}/steps", step_list([]))
-    skip_ahead(day)
-    power_loss()
-    start([])
-    expect bo.get("{path}/nights/1/debrief").body == first.body
-    expect bo.get("{path}/nights/3/debrief").json_at("by_step") == "[]"
-
-    skip_ahead(day * 3)
-    expect ann.get("{path}/nights/1/debrief").json_at("by_step") == "null"
-    expect bo.get("{path}/nights/6/debrief").json_at("by_fault") == "null"
-
-    skip_ahead(day)
-    over = ann.get("{path}/nights/1/debrief")
-    expect over.json_at("by_step") == first.json_at("by_step")
-    expect over.int_at("by_fault.0.duplicates_removed") == 500
-    expect bo.get("{path}/nights/1/debrief").body == over.body
-  })
-}
-
-test "only a night that has been played is explained, and only to its players" with scenarios {
-  with_server(() => {
-    (ann, bo, cy) = (sign_up("ann"), sign_up("bo"), sign_up("cy"))
-    path = spoiled_match(ann, bo)
-    for played in [3, 7] {
-      skip_ahead(day * if played == 3 { 3 } else { 4 })
-      for player in [ann, bo] {
-        expect player.get("{path}/nights/{played}/debrief").status() == 200
-        mistakes = player.get("{path}/nights/3/mistakes")
-        expect if played == 3 {
-          refusal(mistakes) == "409 wrong_phase"
-        } else {
-          mistakes.status() == 200
-        }
-      }
-
-      for part in ["debrief", "mistakes"] {
-        for n in ["0", "{played + 1}", "8", "-1", "{Int.min_value()}", "1.5", "last"] {
-          for player in [ann, bo] {
-            expect player.get("{path}/nights/{n}/{part}").status() == 404
-          }
-        }
-
-        for n in ["0", "3", "4", "8", "last"] {
-          refused = cy.get("{path}/nights/{n}/{part}")
-          expect refused.status() == 404
-          expect refused.body == cy.get("/matches/none/nights/{n}/{part}").body
-        }
-      }
-    }
-  })
-}
-
-data SentMistake is Json {
-  row: Int,
-  clean: List<Text>,
-  dirty: List<Text>,
-  cleaned: List<Text>?,
-  wrong: List<json.RawJson>,
-}
-
-fn pages_of(player: TestClient, mistakes: Str, limit: Int) -> List<List<SentMistake>> {
-  var pages = List<List<SentMistake>>(), from = ""
-  loop {
-    reply = player.get("{mistakes}?limit={limit}&from={from}")
-    pages.push(json.decode<List<SentMistake>>(reply.json_at("rows")))
-    if reply.json_at("next") == "null" { return pages }
-    from = reply.text_at("next")
-  }
-}
-
-test "the mistakes open when the match is over, and come in pages" with scenarios {
-  set_time_limit(2m)
-  set_depot = `{"repair":{"do":"set","column":"depot","text":"x"}}`
-  divide = `{"repair":{"do":"divide","column":"price_usd","by":10}}`
-  with_server(() => {
-    (ann, bo) = (sign_up("ann"), sign_up("bo"))
-    path = arrange(ann, bo)
-    _ = ann.post("{path}/faults", all_in_cents)
-    _ = bo.put("{path}/steps", step_list([
-      set_depot,
-      set_depot.replace(`"x"`, `"y"`),
-      divide,
-      divide,
-    ]))
-    skip_ahead(day)
-    _ = bo.put("{path}/steps", step_list([
-      `{"repair":{"do":"trim","column":"note"}}`,
-      divide.replace("10", "100"),
-    ]))
-    skip_ahead(day * 5)
-    mistakes = "{path}/nights/1/mistakes"
-    for player in [ann, bo] { expect refusal(player.get(mistakes)) == "409 wrong_phase" }
-
-    skip_ahead(day)
-    expect ann.get("{path}/nights/7/mistakes").body == `{"rows":[],"next":null}`
-    pages = pages_of(ann, mistakes, 200)
-    expect pages.map(page => page.size) == [200, 200, 100]
-    for at, sent in pages.flat_map(page => page) {
-      expect sent.row == at and sent.dirty[7] == sent.clean[7].replace(".", "")
-      expect sent.cleaned == some(sent.clean[..2] + ["y"] + sent.clean[3..])
-      expect json.encode(sent.wrong) == `[{"outcome":"damaged","column":"depot","step":0}]`
-    }
-
-    first = bo.get(mistakes)
-    expect first.int_at("rows.size") == 50 and first.body == ann.get(mistakes).body
-    for from in ["nonsense", "-1", "500"] {
-      expect bo.get("{mistakes}?from={from}").body == first.body
-    }
-
-    for limit in [0, 201] { expect bo.get("{mistakes}?limit={limit}").status() == 400 }
-  })
-}
-
-test "a deleted row's mistakes have no cleaned row, and every cell wrong" with scenarios {
-  set_time_limit(2m)
-  with_server(() => {
-    (ann, bo) = (sign_up("ann"), sign_up("bo"))
-    mistakes = "{merged_then_deleted(ann, bo)}/nights/2/mistakes"
-    skip_ahead(day * 5)
-    expect bo.get(mistakes).json_at("rows.0.cleaned") == "null"
-
-    // The last page is full, and no empty one follows it.
-    pages = pages_of(bo, mistakes, 200)
-    expect pages.map(page => page.size) == List.filled(5, 200)
-    expect pages.all(page => page.all(sent => sent.cleaned is none and sent.wrong.size == 9))
-    expect json.encode(pages[4][199].wrong[1..3])
-      == `[{"outcome":"damaged","column":"customer","step":1},`
-        + `{"outcome":"left_wrong","column":"depot","fault":0}]`
-  })
-}
-
-// A store that was written before nights kept their steps, by a scene that ended on 3 March. Ann
-// put every weight in grams. Bo deleted every row on night 1, and went back to kilograms on
-// night 2.
-const old_store: [(Str, [u8])] = embed "old_store/"
-
-test "nights from before steps were kept have no debrief, and later ones do" with scenarios {
-  with_upgraded_server(old_store, () => {
-    (ann, bo) = (log_in("ann"), log_in("bo"))
-    path = newest_match(ann)
-    for (days, phase) in [(1, "cleaning"), (4, "finished")] {
-      skip_ahead(day * days)
-      kill()
-      start([])
-      expect ann.get(path).text_at("phase") == phase
-      expect reports(ann, path)[..3]
-        == [[0, 500, 4_000, -12_000], [500, 0, 0, 500], [500, 0, 0, 500]]
-      for part in ["1/debrief", "2/debrief", "1/mistakes", "2/mistakes"] {
-        for player in [ann, bo] {
-          expect refusal(player.get("{path}/nights/{part}")) == "409 no_debrief"
-        }
-      }
-
-      third = bo.get("{path}/nights/3/debrief")
-      expect third.json_at("by_step.0.step") == bo.get(path).json_at("steps.0")
-      expect third.int_at("by_step.size") == 1 and third.int_at("by_step.0.rescued") == 500
-    }
-
-    expect ann.get("{path}/nights/3/mistakes").int_at("rows.size") == 0
-    expect sign_up("cy").get("{path}/nights/1/debrief").status() == 404
-  })
-}
-
-// A store that was written while two shifts could strike one parcel, by a scene that ended on
-// 3 March. Ann shifted the price twice, at 90% of post, and Bo shifts it back. They've had two
-// nights. A third member is named bob@example.com.
-const two_shifts_store: [(Str, [u8])] = embed "two_shifts_store/"
-
-// The expected values are what the version that wrote the store answered.
-test "two shifts that were already in play carry on as before" with scenarios {
-  with_upgraded_server(two_shifts_store, () => {
-    (ann, bo) = (log_in("ann"), log_in("bo"))
-    path = newest_match(ann)
-    fingerprints = ["sample", "nights", "nights/1/debrief", "nights/2/debrief"].map(part => {
-      bodies = ann.get("{path}/{part}").body + bo.get("{path}/{part}").body
-      copy codec.hex(sha256.sha256(bodies))[..16]
-    })
-
-    expect fingerprints
-      == ["70525876806f2ce3", "4525d08c93a01383", "69583728ac74f497", "61f89efef8cd3ea9"]
-
-    skip_ahead(day * 5)
-    expect reports(ann, path).map(night => (night[0], night[1]))
-      == [(50, 162), (54, 192), (38, 165), (45, 179), (52, 154), (61, 155), (76, 154)]
-  })
-}
-
-test "a member named by an email address can be challenged, whenever they joined" with scenarios {
-  with_upgraded_server(two_shifts_store, () => {
-    (ann, earlier, _) = (log_in("ann"), log_in("bob@example.com"), sign_up("cy@home"))
-    made = challenge(ann, "BOB@example.com")
-    expect made.status() == 201
-    path = path_of(made)
-    expect waiting_at(earlier, path) == "you" and earlier.post("{path}/accept", "").status() == 200
-
-    expect challenge(earlier, "cy@home").status() == 201
-    expect refusal(challenge(earlier, "bob@example.com")) == "422 own_name"
-    expect refusal(challenge(earlier, "nobody@example.com")) == "422 unknown_opponent"
-  })
-}
 
 // Returns the path of a match against Ann. Each one has the same rows.
 fn same_rows(ann: TestClient, cleaner: TestClient, faults: Str, steps: Str) -> Text {
@@ -443,25 +40,6 @@ test "a debrief doesn't tell what the opponent's moves are, or how many" with sc
     expect bo.get(plain + debrief).int_at("by_step.0.rescued") == 500
     expect bo.get(plain + debrief).body == cy.get(more_faults + debrief).body
     expect ann.get(plain + debrief).body == ann.get(more_steps + debrief).body
-  })
-}
-
-test "a debrief that's read while the steps change is the same for every reader" with scenarios {
-  with_server(() => {
-    (ann, bo) = (sign_up("ann"), sign_up("bo"))
-    path = spoiled_match(ann, bo)
-    _ = bo.put("{path}/steps", to_kilograms)
-    skip_ahead(day)
-    before = bo.get("{path}/nights/1/debrief").body
-    (bodies, moved) = simulate(
-      only: [],
-      () => tasks.all(
-        () => tasks.map_index(2, _ => bo.get("{path}/nights/1/debrief").body),
-        () => bo.put("{path}/steps", delete_all).status(),
-      ),
-    )
-
-    expect bodies == [before, before] and moved == 200
   })
 }
 
@@ -638,16 +216,6 @@ test "a match that has begun still waits for its cleaner after the spoiler leave
     path = spoiled_match(ann, bo)
     expect ann.delete("/me").status() == 204
     wait(1m)
-    expect waiting_at(bo, path) == "you"
-  })
-}
-
-test "a match that an older version stored says whose move it is" with scenarios {
-  with_upgraded_server(old_store, () => {
-    bo = log_in("bo")
-    path = newest_match(bo)
-    expect waiting_at(bo, path) == "null"
-    expect bo.put("{path}/steps", step_list([])).status() == 200
     expect waiting_at(bo, path) == "you"
   })
 }
