@@ -1,5 +1,5 @@
-import ./examples { changed, parcel }
-import ./faults { Fault, Kind, dirty_table, max_faults }
+import ./examples { changed, delete_id, everywhere, parcel }
+import ./faults { Fault, dirty_table, max_faults }
 import ./steps { MergeKey, WithText }
 
 // Each row as its nine cells' causes and then its own, with a dot for none.
@@ -10,8 +10,6 @@ fn drawn(rows: [Causes]) -> List<Text> {
 fn mark(cause: Size?) -> Text {
   if cause is some(place) { "{place}" } else { "." }
 }
-
-fn everywhere(kind: Kind, column: Column) -> Fault { Fault { kind, column, percent: 100 } }
 
 fn blamed(clean: Row, wanted: Faults) -> List<Text> {
   originals = [Original { clean, rolls: [0; max_faults] }]
@@ -63,10 +61,6 @@ fn credited(dirty: [Row], played: [Step]) -> List<Text> {
 }
 
 fn set_depot(text: Str) -> Step { Step { repair: :set(WithText { column: :depot, text }) } }
-
-fn delete_id(text: Str) -> Step {
-  Step { when: [:equals(WithText { column: :id, text })], repair: :delete_row }
-}
 
 test "a cell belongs to the last step that turned it right or wrong, and not the last to edit it" {
   wrong = changed(parcel(), :depot, "leesd")

@@ -1,8 +1,7 @@
 import json
-import ./faults { Kind, draw_originals, max_faults, spoil }
+import ./examples { everywhere }
+import ./faults { draw_originals, max_faults, spoil }
 import ./model { Moves, model_clean, steps_of, with_copies }
-
-fn everywhere(kind: Kind, column: Column) -> Fault { Fault { kind, column, percent: 100 } }
 
 fn night(wanted: Faults, played: [Str]) -> Replay {
   Replay(draw_originals(2, 0, 500), wanted, played.map(step => json.decode<Step>(step)))

@@ -1,8 +1,6 @@
-import ./examples { changed, parcel }
+import ./examples { changed, everywhere, parcel }
 
 fn unlucky() -> Original { Original { clean: parcel(), rolls: [0; max_faults] } }
-
-fn everywhere(kind: Kind, column: Column) -> Fault { Fault { kind, column, percent: 100 } }
 
 fn spoiled_cell(kind: Kind, column: Column) -> Text {
   row = spoil(unlucky(), [everywhere(kind, column)]).row

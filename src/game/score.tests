@@ -1,4 +1,4 @@
-import ./examples { changed, parcel }
+import ./examples { changed, delete_id, parcel }
 import ./faults { Faults, dirty_table, draw_originals }
 import ./model { Moves, model_clean, steps_of, with_copies }
 import ./steps { InColumn, MergeKey, Repair, Step, Steps, WithText }
@@ -17,10 +17,6 @@ fn outcome(clean: [Row], dirty: [(Size, Row)], repairs: [Step]) -> [Int; 5] {
 }
 
 fn always(take repair: Repair) -> Step { Step { repair } }
-
-fn delete_id(text: Str) -> Step {
-  Step { when: [:equals(WithText { column: :id, text })], repair: :delete_row }
-}
 
 test "only the exact original is right" {
   dirty: List<(Size, Row)> = [(0, changed(parcel(), :price_usd, "1250"))]
