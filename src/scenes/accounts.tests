@@ -1,9 +1,29 @@
 // Joining, logging in and leaving.
 import tasks
-import server/scenarios { becomes_true, day, wait }
+import server/scenarios { anonymous, becomes_true, day, wait }
 import ../main { with_server }
 import ./helpers {
-  all_in_grams, arrange, challenge, path_of, sign_up, skip_ahead, spoiled_match, to_kilograms,
+  all_in_grams, arrange, challenge, log_in, path_of, refusal, sign_up, skip_ahead, spoiled_match,
+  to_kilograms,
+}
+
+test "a name has one member, and logging out ends just that session" with scenarios {
+  with_server(() => {
+    ann = sign_up("ann")
+    expect refusal(anonymous().post("/join", "name=ANN&password=another+password", :form))
+      == "409 taken"
+
+    wrong = anonymous().post("/login", "name=ann&password=another+password", :form)
+    unknown = anonymous().post("/login", "name=zed&password=another+password", :form)
+    expect refusal(wrong) == "401 bad_password"
+    expect unknown.status() == 401 and unknown.body == wrong.body
+
+    again = log_in("ann")
+    expect again.post("/logout", "").status() == 204
+    expect again.get("/matches").status() == 401
+    expect ann.get("/matches").status() == 200
+    expect anonymous().get("/healthz").status() == 200
+  })
 }
 
 test "an old session needs the password to delete the account" with scenarios {

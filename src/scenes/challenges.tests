@@ -1,11 +1,11 @@
 // Challenging, accepting and withdrawing, and whose turn it is to spoil.
 import json
 import tasks
-import server/scenarios { anonymous, day, kill, start, wait }
+import server/scenarios { TestClient, anonymous, day, kill, start, wait }
 import ../main { with_server }
 import ./helpers {
-  all_in_grams, arrange, challenge, log_in, path_of, refusal, sign_up, skip_ahead, spoiled_match,
-  to_kilograms,
+  all_in_cents, all_in_grams, arrange, challenge, log_in, newest_match, path_of, refusal, sign_up,
+  skip_ahead, spoiled_match, to_dollars, to_kilograms,
 }
 
 test "a challenge needs another player, and survives a crash" with scenarios {
@@ -66,6 +66,20 @@ test "only the opponent accepts a challenge, and only once" with scenarios {
   })
 }
 
+test "until a challenge is accepted, there's no sample to see or spoil" with scenarios {
+  with_server(() => {
+    (ann, bo) = (sign_up("ann"), sign_up("bo"))
+    path = path_of(challenge(ann, "bo"))
+    for player in [ann, bo] {
+      expect refusal(player.get("{path}/sample")) == "409 wrong_phase"
+      expect player.get("{path}/nights").body == `{"nights":[]}`
+    }
+
+    expect refusal(ann.post("{path}/faults", all_in_cents)) == "409 wrong_phase"
+    expect refusal(ann.post("{path}/preview", to_dollars)) == "409 wrong_phase"
+  })
+}
+
 test "either player can withdraw, and nobody else" with scenarios {
   with_server(() => {
     (ann, bo, cy) = (sign_up("ann"), sign_up("bo"), sign_up("cy"))
@@ -94,6 +108,26 @@ test "matches are listed newest first, and 20 challenges may be open" with scena
     expect first.text_at("matches.0.challenger") == "rival20"
     rest = ann.get("/matches?from={first.text_at("next")}")
     expect rest.int_at("matches.size") == 1 and rest.text_at("matches.0.cleaner") == "rival0"
+  })
+}
+
+test "the limit on challenges is the last refusal, and a decline makes room" with scenarios {
+  with_server(() => {
+    ann = sign_up("ann")
+    var rivals = List<TestClient>()
+    for i in 0..=20 {
+      wait(10m, jumps: 1)  // Sign-ups have a rate limit.
+      rivals.push(sign_up("rival{i}"))
+    }
+
+    for rival in rivals[..20] { expect challenge(ann, rival.name).status() == 201 }
+    expect refusal(challenge(ann, "rival20")) == "409 too_many_challenges"
+    expect refusal(challenge(ann, "rival0")) == "409 match_open"
+    expect refusal(challenge(ann, "ann")) == "422 own_name"
+    expect refusal(challenge(ann, "zed")) == "422 unknown_opponent"
+
+    expect rivals[0].delete(newest_match(rivals[0])).status() == 204
+    expect challenge(ann, "rival20").status() == 201
   })
 }
 

@@ -4,8 +4,8 @@ import tasks
 import server/scenarios { Reply, anonymous, day, kill, start }
 import ../main { with_server }
 import ./helpers {
-  all_in_grams, arrange, delete_all, fault_list, refusal, sign_up, skip_ahead, step_list,
-  to_kilograms,
+  all_in_cents, all_in_grams, arrange, delete_all, fault_list, refusal, sign_up, skip_ahead,
+  step_list, to_dollars, to_kilograms,
 }
 
 test "anyone can read the rules" with scenarios {
@@ -161,5 +161,60 @@ test "the cleaner can try steps on the sample, and replace their own" with scena
     expect bo.put("{path}/steps", to_kilograms).int_at("steps.size") == 1
     expect bo.get(path).text_at("steps.0.repair.do") == "divide"
     expect ann.get(path).json_at("steps") == "null"
+  })
+}
+
+test "the spoiler can try steps on the clean sample" with scenarios {
+  set_note = `{"repair":{"do":"set","column":"note","text":"x"}}`
+  merge_on_note = `{"repair":{"do":"merge_duplicates","on":["note"]}}`
+  with_server(() => {
+    (ann, bo) = (sign_up("ann"), sign_up("bo"))
+    path = arrange(ann, bo)
+    clean = rows_of(ann.get("{path}/sample"))
+    untouched = ann.post("{path}/preview", step_list([]))
+    expect rows_of(untouched) == clean
+    expect untouched.json_at("went_to") == json.encode(List.filled_by(40, at => at))
+
+    merged = ann.post("{path}/preview", step_list([set_note, merge_on_note]))
+    expect rows_of(merged) == [clean[0][..8] + ["x"]]
+    expect merged.json_at("went_to") == json.encode(List.filled(40, 0))
+  })
+}
+
+// Each list is just outside one of the limits on steps.
+fn steps_past_a_limit() -> List<Text> {
+  delete = `{"repair":{"do":"delete_row"}}`
+  five = List.filled(5, `{"test":"is_date","column":"ordered"}`).join(",")
+  [
+    step_list(List.filled(21, delete)),
+    step_list([`{"when":[FIVE],"repair":{"do":"delete_row"}}`.replace("FIVE", five)]),
+    step_list([`{"unless":[FIVE],"repair":{"do":"delete_row"}}`.replace("FIVE", five)]),
+    step_list([
+      `{"repair":{"do":"set","column":"note","text":"TEXT"}}`.replace("TEXT", "é".repeat(51)),
+    ]),
+    step_list([`{"repair":{"do":"replace","column":"note","find":"","text":"x"}}`]),
+  ]
+}
+
+test "faults and steps that are past a limit are refused, and change nothing" with scenarios {
+  duplicate = `{"kind":"near_duplicate","column":"id","percent":10}`
+  with_server(() => {
+    (ann, bo) = (sign_up("ann"), sign_up("bo"))
+    path = arrange(ann, bo)
+    for faults in [
+      fault_list(List.filled(9, duplicate)),
+      fault_list([duplicate.replace("10", "0")]),
+    ] {
+      expect refusal(ann.post("{path}/faults", faults)) == "400 bad_request"
+    }
+
+    expect ann.post("{path}/faults", all_in_cents).status() == 200
+    submitted = bo.put("{path}/steps", to_dollars)
+    expect submitted.int_at("steps.size") == 1
+    for steps in steps_past_a_limit() {
+      expect refusal(bo.put("{path}/steps", steps)) == "400 bad_request"
+      expect refusal(bo.post("{path}/preview", steps)) == "400 bad_request"
+      expect bo.get(path).body == submitted.body
+    }
   })
 }

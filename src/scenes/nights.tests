@@ -4,8 +4,8 @@ import time
 import server/scenarios { TestClient, becomes_true, day, kill, move_clock, power_loss, start, wait }
 import ../main { with_server, with_stopped_server }
 import ./helpers {
-  all_in_cents, all_in_grams, arrange, delete_all, refusal, reports, sign_up, skip_ahead,
-  spoiled_match, to_dollars, to_kilograms,
+  all_in_cents, all_in_grams, arrange, challenge, delete_all, refusal, reports, sign_up, skip_ahead,
+  spoiled_match, step_list, to_dollars, to_kilograms,
 }
 
 test "each night scores the steps that were in at midnight" with scenarios {
@@ -33,6 +33,34 @@ test "each night scores the steps that were in at midnight" with scenarios {
     over = ann.get(path)
     expect over.text_at("phase") == "finished" and over.text_at("winner") == "spoiler"
     expect over.int_at("cleaner_points") == -9_500 and over.int_at("spoiler_points") == 1_000
+  })
+}
+
+fn counts(kept: Int = 0, rescued: Int = 0, damaged: Int = 0) -> Text {
+  "\{\"kept\":{kept},\"rescued\":{rescued},\"left_wrong\":0,\"damaged\":{damaged}}"
+}
+
+test "a report counts every cell, in total and by column" with scenarios {
+  set_depot = `{"repair":{"do":"set","column":"depot","text":"x"}}`
+  divide = `{"repair":{"do":"divide","column":"price_usd","by":100}}`
+  with_server(() => {
+    (ann, bo) = (sign_up("ann"), sign_up("bo"))
+    path = arrange(ann, bo)
+    expect ann.post("{path}/faults", all_in_cents).status() == 200
+    expect bo.put("{path}/steps", step_list([set_depot, divide])).status() == 200
+    skip_ahead(day)
+
+    reply = bo.get("{path}/nights")
+    expect reply.json_at("nights.0.cells") == counts(kept: 3_500, rescued: 500, damaged: 500)
+    expect reply.int_at("nights.0.cleaner_points") == -1_000
+    expect reply.int_at("nights.0.spoiler_points") == 0
+    expect reply.int_at("nights.0.duplicates_removed") == 0
+    expect reply.int_at("nights.0.duplicates_left") == 0
+    expect reply.json_at("nights.0.columns.depot") == counts(damaged: 500)
+    expect reply.json_at("nights.0.columns.price_usd") == counts(rescued: 500)
+    for column in ["id", "customer", "carrier", "ordered", "delivered", "weight_kg", "note"] {
+      expect reply.json_at("nights.0.columns.{column}") == counts(kept: 500)
+    }
   })
 }
 
@@ -142,6 +170,39 @@ test "an outage in the middle of the week moves only the nights to come" with sc
 
     skip_ahead(day * 6)
     expect night_times(ann, path) == [12, 13, 18, 19, 20, 21, 22].map(midnight)
+  })
+}
+
+test "a match isn't over while its last night is put off, even twice" with scenarios {
+  with_january_match((ann, bo, path) => {
+    skip_ahead(day * 5 + 16h)
+    kill()
+    come_back(18, 13h)
+    wait(3s)
+    held_up = ann.get(path)
+    expect held_up.text_at("phase") == "cleaning" and held_up.json_at("winner") == "null"
+    expect held_up.text_at("next_night") == midnight(20)
+    for player in [ann, bo] {
+      expect refusal(player.get("{path}/nights/1/mistakes")) == "409 wrong_phase"
+      expect player.get("{path}/nights/7/debrief").status() == 404
+    }
+
+    expect refusal(challenge(ann, "bo")) == "409 match_open"
+    expect refusal(challenge(bo, "ann")) == "409 match_open"
+    expect bo.put("{path}/steps", to_dollars).status() == 200
+    expect ann.get(path).json_at("steps") == "null"
+
+    skip_ahead(1h)
+    kill()
+    come_back(21, 9h)
+    wait(3s)
+    expect ann.get(path).text_at("next_night") == midnight(22)
+
+    skip_ahead(15h)
+    expect night_times(ann, path) == [12, 13, 14, 15, 16, 17, 22].map(midnight)
+    over = ann.get(path)
+    expect over.text_at("winner") == "spoiler"
+    expect over.int_at("spoiler_points") == 3_000 and over.int_at("cleaner_points") == 500
   })
 }
 
