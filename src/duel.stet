@@ -49,7 +49,7 @@ pub type Night { pub readonly at: Moment, pub readonly report: Report, steps: St
 pub Night is store.Row
 pub Night is Equal
 
-// The players are members' ids.
+// The players are members' ids. A night's `index` is its position in `nights`, from 0.
 pub type Match {
   pub readonly challenger: Text,
   pub readonly spoiler: Text,
@@ -157,7 +157,7 @@ pub fn Match.spoil(edit self, player: Str, wanted: Faults, now: Moment) {
   @check_phase(:spoiling)
   if referee.objection(@sample_originals(), wanted) is some(why) { fail Refusal.unfair(why) }
   @faults = wanted
-  @next_night = first_night(now)
+  @next_night = midnight_after_notice(now)
 }
 
 pub fn Match.submit_steps(edit self, player: Str, wanted: Steps, now: Moment) {

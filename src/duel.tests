@@ -24,10 +24,10 @@ fn to_kilograms() -> Steps {
   [Step { repair: :divide(Division { column: :weight_kg, by: 1000 }) }]
 }
 
-test "the first night is the first midnight that's over 12 hours away" {
-  expect first_night(hour(12) - 1ms) == hour(24)
-  expect first_night(hour(12)) == hour(48)
-  expect first_night(hour(24) - 1ms) == hour(48)
+test "a night is set for the first midnight that's over 12 hours away" {
+  expect midnight_after_notice(hour(12) - 1ms) == hour(24)
+  expect midnight_after_notice(hour(12)) == hour(48)
+  expect midnight_after_notice(hour(24) - 1ms) == hour(48)
 }
 
 test "steps that come at midnight are too late for that night, even if it hasn't been played" {
@@ -230,7 +230,7 @@ test "a stored match keeps its sample, its traces and its hidden rows" {
   expect sample[0].cells.join("|")
     == "P-89606|Jonas Kowalski|osaka|freight|2026-08-04|2026-08-16|16.85|92.24|"
   expect fingerprint(sample) == "e8e902033978ea9e"
-  expect List.filled_by(7, night => game.night_report(night).spoiler_points())
+  expect List.filled_by(7, index => game.night_report(index).spoiler_points())
     == [739, 785, 754, 847, 835, 758, 860]
 }
 

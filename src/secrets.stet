@@ -19,8 +19,8 @@ pub type Ask =
   | accept
   | spoil(Faults)
   | submit(Steps)
-  | debrief(night: Int)
-  | mistakes(night: Int, from: Text, limit: Size)
+  | debrief(number: Int)
+  | mistakes(number: Int, from: Text, limit: Size)
 
 type Answer =
   | view(MatchView)
@@ -55,9 +55,9 @@ fn answer(
     :show => {}
     :sample => return :rows(game.sample_for(viewer))
     :nights => return :nights(views.nights_view(game))
-    :debrief(night) => return :debrief(views.debrief_view(game.debrief_for(viewer, night)))
-    :mistakes(night, from, limit) =>
-      return :mistakes(views.mistakes_view(game.mistakes_for(viewer, night), from, limit))
+    :debrief(number) => return :debrief(views.debrief_view(game.debrief_for(viewer, number)))
+    :mistakes(number, from, limit) =>
+      return :mistakes(views.mistakes_view(game.mistakes_for(viewer, number), from, limit))
     :accept => game.accept(viewer)
     :spoil(wanted) => game.spoil(viewer, wanted, now)
     :submit(wanted) => game.submit_steps(viewer, wanted, now)
@@ -70,7 +70,7 @@ fn answer(
 // show them once the match is over. So the three proofs below leave those out.
 spec fn is_meant_to_tell(game: Match, viewer: Str, ask: Ask) -> Bool {
   game.role_of(viewer) is not none and match ask {
-    :debrief(night) => 1 <= night <= game.nights.size
+    :debrief(number) => 1 <= number <= game.nights.size
     :mistakes(_, _, _) => game.nights.size == 7
     else => false
   }

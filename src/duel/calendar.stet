@@ -1,17 +1,18 @@
 // When a match's nights are played.
 part of duel
 
-const time_before_first_night = 12h
+const min_notice = 12h
 const max_lateness = 12h
 
-// Faults that go in just before midnight can't cost the cleaner a night, and nor can an outage that
-// ends then.
-fn first_night(now: Moment) -> Moment {
+// Returns the first midnight that's over `min_notice` away. That's when the first night falls, and
+// one that's put off. So faults that go in just before midnight can't cost the cleaner a night, and
+// nor can an outage that ends then.
+fn midnight_after_notice(now: Moment) -> Moment {
   // This is the server's clock, and `time.date` is only right until the year 9999.
   require 0 <= now.seconds() <= 250_000_000_000
   claim now + 12h < result <= now + 36h
 
-  time.date(now + time_before_first_night).start_of_day() + 24h
+  time.date(now + min_notice).start_of_day() + 24h
 }
 
 pub spec fn Match.is_due(self, now: Moment) -> Bool { @next_night is some(at) and at <= now }
@@ -34,7 +35,7 @@ pub fn Match.play_due_night(edit self, now: Moment) {
 
   at = @next_night else return
   if now > at + max_lateness {
-    @next_night = first_night(now)
+    @next_night = midnight_after_notice(now)
   } else if now >= at {
     @nights.push(Night { at, report: @night_report(@nights.size), steps: @steps })
     @next_night = if @nights.size < night_count { at + 24h } else { none }

@@ -23,7 +23,7 @@ pub fn Match.is_on_schedule(self, earlier: Match, now: Moment) -> Bool {
 }
 
 pub fn Match.has_no_late_night(self, earlier: Match, now: Moment) -> Bool {
-  every night in earlier.nights.size..@nights.size { now <= @nights[night].at + 12h }
+  every index in earlier.nights.size..@nights.size { now <= @nights[index].at + 12h }
 }
 
 // No night is skipped or repeated, and the first is 12 to 36 hours after the faults. One is moved
@@ -35,7 +35,7 @@ pub fn Match.keeps_its_calendar(self, earlier: Match, now: Moment) -> Bool {
     none => @nights.size == played and (@next_night is none or starts_afresh)
     some(due) if due + 12h < now and starts_afresh => @nights.size == played
     some(due) => (@next_night is none or @next_night == due + 24h * (@nights.size - played))
-      and every night in played..@nights.size { @nights[night].at == due + 24h * (night - played) }
+      and every index in played..@nights.size { @nights[index].at == due + 24h * (index - played) }
   }
 }
 

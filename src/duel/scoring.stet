@@ -2,9 +2,13 @@
 part of duel
 
 // Each night has new hidden rows, so earlier reports can't be used to single out a row.
-fn Match.night_report(self, night: Size) -> Report {
+fn Match.hidden_originals(self, index: Size) -> List<Original> {
+  draw_originals(@seeds.hidden, index, hidden_size)
+}
+
+fn Match.night_report(self, index: Size) -> Report {
   // The sample's seed has no part in this, and the steps are given only the dirty cells.
-  spec hidden = draw_originals(@seeds.hidden, night, 500)
+  spec hidden = draw_originals(@seeds.hidden, index, 500)
   spec spoiled = dirty_table(hidden, @faults)
   claim result == score.score(
     hidden.map(it => it.clean),
@@ -12,9 +16,9 @@ fn Match.night_report(self, night: Size) -> Report {
     steps.run(@steps, spoiled.map(it => it.row)),
   )
 
-  claim some(result) == replayed_report(@seeds.hidden, night, @faults, @steps)
+  claim some(result) == replayed_report(@seeds.hidden, index, @faults, @steps)
 
-  originals = draw_originals(@seeds.hidden, night, hidden_size)
+  originals = @hidden_originals(index)
   dirty = dirty_table(originals, @faults)
   cleaned = steps.run(@steps, dirty.map(it => it.row))
   score.score(originals.map(original => original.clean), dirty, cleaned)
@@ -60,21 +64,21 @@ pub fn Match.winner(self) -> Winner? {
 // Each night that's new was scored on its own hidden rows, with the steps that were already in,
 // and keeps those steps.
 spec fn Match.has_true_reports_since(self, earlier: Match) -> Bool {
-  every night in earlier.nights.size..@nights.size {
-    @nights[night].report == earlier.night_report(night)
-      and @nights[night].steps == some(earlier.steps)
+  every index in earlier.nights.size..@nights.size {
+    @nights[index].report == earlier.night_report(index)
+      and @nights[index].steps == some(earlier.steps)
   }
 }
 
 // Playing any night again, with the steps that it kept, gives the report that's stored.
 pub spec fn Match.can_be_replayed(self) -> Bool {
-  every at, night in @nights {
+  every index, night in @nights {
     if night.steps is some(played) {
-      replayed_report(@seeds.hidden, at, @faults, played) == some(night.report)
+      replayed_report(@seeds.hidden, index, @faults, played) == some(night.report)
     }
   }
 }
 
-fn replayed_report(seed: Int, night: Int, faults: Faults, played: Steps) -> Report? {
-  debrief.report_of(draw_originals(seed, night, 500), faults, played)
+fn replayed_report(seed: Int, index: Int, faults: Faults, played: Steps) -> Report? {
+  debrief.report_of(draw_originals(seed, index, 500), faults, played)
 }

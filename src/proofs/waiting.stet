@@ -29,8 +29,8 @@ fn can_move(take game: Match, player: Str, faults: Faults, steps: Steps, now: Mo
 pub proof fn idle_night_was_announced(game: Match, now: Moment) {
   require game.spoiler != game.cleaner
   claim if after_due_night(game, now) returns later {
-    every night in game.nights.size..later.nights.size {
-      if later.nights[night].steps == some([]) { game.waiting_for(game.cleaner) is some(:you) }
+    every index in game.nights.size..later.nights.size {
+      if later.nights[index].steps == some([]) { game.waiting_for(game.cleaner) is some(:you) }
     }
   }
 }
