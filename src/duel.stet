@@ -7,7 +7,9 @@ import time
 import server/store
 import ./game/debrief { FaultShare, Mistake, Replay, StepShare }
 import ./game/faults { Faults, Original, Spoiled, dirty_table, draw_originals, spoil }
+import ./game/night_run { NightRun }
 import ./game/parcels { Column, Row, keeps_rule }
+import ./game/proofs/expected
 import ./game/referee { Objection }
 import ./game/score { Report }
 import ./game/steps { Steps }

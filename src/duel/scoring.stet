@@ -7,21 +7,10 @@ fn Match.hidden_originals(self, index: Size) -> List<Original> {
 }
 
 fn Match.night_report(self, index: Size) -> Report {
-  // The sample's seed has no part in this, and the steps are given only the dirty cells.
-  spec hidden = draw_originals(@seeds.hidden, index, 500)
-  spec spoiled = dirty_table(hidden, @faults)
-  claim result == score.score(
-    hidden.map(it => it.clean),
-    spoiled,
-    steps.run(@steps, spoiled.map(it => it.row)),
-  )
+  // The sample's seed has no part in this.
+  claim some(result) == expected.hidden_report(@seeds.hidden, index, @faults, @steps)
 
-  claim some(result) == replayed_report(@seeds.hidden, index, @faults, @steps)
-
-  originals = @hidden_originals(index)
-  dirty = dirty_table(originals, @faults)
-  cleaned = steps.run(@steps, dirty.map(it => it.row))
-  score.score(originals.map(original => original.clean), dirty, cleaned)
+  NightRun(@hidden_originals(index), @faults, @steps).report()
 }
 
 // Every night counts, so a later one can't wipe out the cost of harm.
@@ -74,11 +63,7 @@ spec fn Match.has_true_reports_since(self, earlier: Match) -> Bool {
 pub spec fn Match.can_be_replayed(self) -> Bool {
   every index, night in @nights {
     if night.steps is some(played) {
-      replayed_report(@seeds.hidden, index, @faults, played) == some(night.report)
+      expected.hidden_report(@seeds.hidden, index, @faults, played) == some(night.report)
     }
   }
-}
-
-fn replayed_report(seed: Int, index: Int, faults: Faults, played: Steps) -> Report? {
-  debrief.report_of(draw_originals(seed, index, 500), faults, played)
 }

@@ -196,6 +196,8 @@ spec fn verdicts_after(clean: [Row], dirty: [DirtyRow], played: [Step], count: I
   known_verdicts(clean, dirty, try steps.stage(played[..count], dirty.map(it => it.row)))
 }
 
+// A proof can't suppose that a spec function's calls return, so `verdicts_after` calls `judge`
+// through this, whose result a proof takes to be none if that doesn't.
 fn known_verdicts(clean: [Row], dirty: [DirtyRow], cleaned: Cleaned) -> Verdicts? {
   judge(clean, dirty, cleaned)
 }

@@ -3,8 +3,10 @@ part proofs/shares
 
 import json { Json }
 import ./causes { Causes }
-import ./faults { DirtyRow, Fault, Faults, Original, dirty_table }
+import ./faults { DirtyRow, Fault, Faults, Original }
+import ./night_run { NightRun }
 import ./parcels { Column, Row }
+import ./proofs/expected
 import ./referee
 import ./score { Followed, Outcome, Report, Tally, harm_penalty }
 import ./steps { Step, Steps }
@@ -18,29 +20,22 @@ pub type Replay {
   followed: List<Followed>,
   is_removed: List<Bool>,
 }
-  claim replayed(@originals, @faults, @steps) == some((@dirty, @followed, @is_removed))
+  claim expected.rows(@originals, @faults, @steps) == some((@dirty, @followed, @is_removed))
 
 pub fn Replay.new(
   take originals: List<Original>,
   take faults: Faults,
   take played: Steps,
 ) -> Replay {
-  claim result.report() == report_of(old originals, old faults, old played)
+  claim result.report() == expected.report(old originals, old faults, old played)
 
-  dirty = dirty_table(originals, faults)
-  cleaned = steps.run(played, dirty.map(it => it.row))
-  followed = score.follow(originals.map(it => it.clean), dirty, cleaned)
+  NightRun { clean, dirty, cleaned } = NightRun(originals, faults, played)
+  followed = score.follow(clean, dirty, cleaned)
   is_removed = score.copies_removed(originals.size, dirty, cleaned.went_to)
   Replay { originals, faults, steps: played, dirty, followed, is_removed }
 }
 
-// The report that these moves score. It's none only if the scoring doesn't return.
-pub fn report_of(originals: [Original], faults: Faults, played: Steps) -> Report? {
-  dirty = dirty_table(originals, faults)
-  score.score(originals.map(it => it.clean), dirty, steps.run(played, dirty.map(it => it.row)))
-}
-
-pub spec fn Replay.report(self) -> Report? { report_of(@originals, @faults, @steps) }
+pub spec fn Replay.report(self) -> Report? { expected.report(@originals, @faults, @steps) }
 
 fn Replay.step_causes(self) -> List<Causes> {
   claim result.size == @followed.size

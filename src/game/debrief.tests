@@ -1,6 +1,6 @@
 import json
 import ./examples { everywhere }
-import ./faults { draw_originals, max_faults, spoil }
+import ./faults { dirty_table, draw_originals, max_faults, spoil }
 import ./model { Moves, model_clean, steps_of, with_copies }
 
 fn night(wanted: Faults, played: [Str]) -> Replay {

@@ -173,6 +173,8 @@ pub spec fn stage(steps: [Step], rows: List<Row>) -> Cleaned? {
   known_after(try stage(steps[..steps.size - 1], rows), last)
 }
 
+// A proof can't suppose that a recursive spec function's calls return, so `stage` makes them
+// through these two, whose results a proof takes to be none if a call doesn't. They never run.
 fn known_untouched(rows: List<Row>) -> Cleaned? { untouched(rows) }
 fn known_after(cleaned: Cleaned, step: Step) -> Cleaned? { cleaned.after(step) }
 

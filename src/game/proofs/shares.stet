@@ -13,17 +13,6 @@ spec fn total(rows: [Followed], columns: [Column], outcome: Outcome) -> Int {
   columns.sum(column => rows.count(row => row.outcome(column) == outcome))
 }
 
-fn replayed(
-  originals: [Original],
-  faults: Faults,
-  played: Steps,
-) -> (List<DirtyRow>, List<Followed>, List<Bool>)? {
-  dirty = dirty_table(originals, faults)
-  cleaned = steps.run(played, dirty.map(it => it.row))
-  followed = score.follow(originals.map(it => it.clean), dirty, cleaned)
-  (dirty, followed, score.copies_removed(originals.size, dirty, cleaned.went_to))
-}
-
 spec fn shared(shares: [Share], outcome: Outcome) -> Int {
   match outcome {
     :kept => shares.sum(it => it.cells.kept)
