@@ -56,72 +56,84 @@ pub State is saved_state.Stored {
   keeps_members = true
 
   // This runs after every change, whichever route or job made it. If a rule is broken, nothing is
-  // saved.
+  // saved. Each `proved require` has the prover show that none breaks it, and only works here, so
+  // it can't go in a helper.
   fn rules(before: State, after: State, edit tx: Tx) {
-    State { matches } = after  // A new table won't compile until it's listed here.
+    State { matches: _ } = after  // A new table won't compile until it's listed here.
 
-    fair_challenge = matches.all_changes(before.matches, (_, was, now) => match (was, now) {
-      (none, some(game)) => game.is_new_challenge_by(tx.user_id)
-      _ => true
-    })
+    is_fair_challenge = tx.keeps_rule(
+      "a match is between its challenger and someone else",
+      all_added(before, after, game => game.is_new_challenge_by(tx.user_id)),
+    )
+    proved require is_fair_challenge
 
-    kept_fair_challenge =
-      tx.keeps_rule("a match is between its challenger and someone else", fair_challenge)
-    proved require kept_fair_challenge
+    takes_turns = tx.keeps_rule(
+      "two players take turns, one match at a time",
+      all_added(before, after, game => before.is_next_turn(game)),
+    )
+    proved require takes_turns
 
-    turns_are_taken = matches.all_changes(before.matches, (_, was, now) => match (was, now) {
-      (none, some(game)) => {
-        last = before.latest_match_between(game.spoiler, game.cleaner) else return true
-        last.phase() is :finished and last.spoiler != game.spoiler
-      }
-      _ => true
-    })
+    is_own_move = tx.keeps_rule(
+      "nobody makes another player's move",
+      all_edited(before, after, (was, game) => game.has_only_moves_by(tx.user_id, was))
+        and all_removed(before, after, was => was.role_of(tx.user_id) is not none),
+    )
+    proved require is_own_move
 
-    kept_turns_are_taken =
-      tx.keeps_rule("two players take turns, one match at a time", turns_are_taken)
-    proved require kept_turns_are_taken
+    keeps_the_past = tx.keeps_rule(
+      "what has been played can't be taken back",
+      all_edited(before, after, (was, game) => game.keeps_its_past(was))
+        and all_removed(before, after, was => not was.has_begun()),
+    )
+    proved require keeps_the_past
 
-    own_moves = matches.all_changes(before.matches, (_, was, now) => match (was, now) {
-      (some(earlier), some(game)) => game.has_only_moves_by(tx.user_id, earlier)
-      (some(earlier), none) => earlier.role_of(tx.user_id) is not none
-      (none, _) => true
-    })
+    is_within_deadlines = tx.keeps_rule(
+      "there are at most seven nights, none is played early, and no steps come in late",
+      all_edited(before, after, (was, game) => {
+        game.has_at_most_seven_nights()
+          and game.plays_no_night_early(was, tx.now)
+          and game.takes_no_late_steps(was, tx.now)
+      }),
+    )
+    proved require is_within_deadlines
 
-    kept_own_moves = tx.keeps_rule("nobody makes another player's move", own_moves)
-    proved require kept_own_moves
+    no_night_is_late = tx.keeps_rule(
+      "no night is played over 12 hours late",
+      all_edited(before, after, (was, game) => game.plays_no_night_over_12h_late(was, tx.now)),
+    )
+    proved require no_night_is_late
 
-    past_is_kept = matches.all_changes(before.matches, (_, was, now) => match (was, now) {
-      (some(earlier), some(game)) => game.keeps_its_past(earlier)
-      (some(earlier), none) => not earlier.has_begun()
-      (none, _) => true
-    })
-
-    kept_past_is_kept = tx.keeps_rule("what has been played can't be taken back", past_is_kept)
-    proved require kept_past_is_kept
-
-    on_schedule = matches.all_changes(before.matches, (_, was, now) => match (was, now) {
-      (some(earlier), some(game)) => game.is_on_schedule(earlier, tx.now)
-      _ => true
-    })
-
-    kept_on_schedule =
-      tx.keeps_rule("no night is played early, and no steps come in late", on_schedule)
-    proved require kept_on_schedule
-
-    none_is_late = matches.all_changes(before.matches, (_, was, now) => match (was, now) {
-      (some(earlier), some(game)) => game.has_no_late_night(earlier, tx.now)
-      _ => true
-    })
-
-    kept_none_is_late = tx.keeps_rule("no night is played over 12 hours late", none_is_late)
-    proved require kept_none_is_late
-
-    calendar_is_kept = matches.all_changes(before.matches, (_, was, now) => match (was, now) {
-      (some(earlier), some(game)) => game.keeps_its_calendar(earlier, tx.now)
-      _ => true
-    })
-
-    kept_calendar_is_kept = tx.keeps_rule("only an outage moves a night", calendar_is_kept)
-    proved require kept_calendar_is_kept
+    nights_stay_put = tx.keeps_rule(
+      "nights are set 12 to 36 hours ahead and then fall daily, and only an outage moves one",
+      all_edited(before, after, (was, game) => game.moves_nights_only_for_outage(was, tx.now)),
+    )
+    proved require nights_stay_put
   }
+}
+
+inline fn all_added(before: State, after: State, holds: fn(Match) -> Bool) -> Bool {
+  after.matches.all_changes(before.matches, (_, was, now) => match (was, now) {
+    (none, some(game)) => holds(game)
+    _ => true
+  })
+}
+
+// `holds` is given the match as it was, and as it is.
+inline fn all_edited(before: State, after: State, holds: fn(Match, Match) -> Bool) -> Bool {
+  after.matches.all_changes(before.matches, (_, was, now) => match (was, now) {
+    (some(earlier), some(game)) => holds(earlier, game)
+    _ => true
+  })
+}
+
+inline fn all_removed(before: State, after: State, holds: fn(Match) -> Bool) -> Bool {
+  after.matches.all_changes(before.matches, (_, was, now) => match (was, now) {
+    (some(earlier), none) => holds(earlier)
+    _ => true
+  })
+}
+
+fn State.is_next_turn(self, game: Match) -> Bool {
+  last = @latest_match_between(game.spoiler, game.cleaner) else return true
+  last.phase() is :finished and last.spoiler != game.spoiler
 }

@@ -16,19 +16,24 @@ pub fn Match.has_only_moves_by(self, player: Str, earlier: Match) -> Bool {
     and (@steps == earlier.steps or player == @cleaner)
 }
 
-pub fn Match.is_on_schedule(self, earlier: Match, now: Moment) -> Bool {
-  @nights.size <= night_count
-    and (@nights.size == earlier.nights.size or @nights.last() is some(night) and night.at <= now)
-    and (@steps == earlier.steps or @next_night is some(at) and now < at)
+pub fn Match.has_at_most_seven_nights(self) -> Bool { @nights.size <= night_count }
+
+pub fn Match.plays_no_night_early(self, earlier: Match, now: Moment) -> Bool {
+  @nights.size == earlier.nights.size or @nights.last() is some(night) and night.at <= now
 }
 
-pub fn Match.has_no_late_night(self, earlier: Match, now: Moment) -> Bool {
+// Steps may only change while the next night is still to come.
+pub fn Match.takes_no_late_steps(self, earlier: Match, now: Moment) -> Bool {
+  @steps == earlier.steps or @next_night is some(at) and now < at
+}
+
+pub fn Match.plays_no_night_over_12h_late(self, earlier: Match, now: Moment) -> Bool {
   every index in earlier.nights.size..@nights.size { now <= @nights[index].at + 12h }
 }
 
 // No night is skipped or repeated, and the first is 12 to 36 hours after the faults. One is moved
 // only when it's over 12 hours late, and then to 12 to 36 hours from now.
-pub fn Match.keeps_its_calendar(self, earlier: Match, now: Moment) -> Bool {
+pub fn Match.moves_nights_only_for_outage(self, earlier: Match, now: Moment) -> Bool {
   played = earlier.nights.size
   starts_afresh = @next_night is some(first) and now + 12h < first <= now + 36h
   match earlier.next_night {
