@@ -1,10 +1,12 @@
-// The routes that arrange matches.
+// The routes that start, list, show and withdraw matches.
 import error
 import json { Json }
 import server/http { Created, Reply, Request, Response, SignedIn }
 import server/verbs { Verbs }
 import ./access
 import ./duel { Match, Refusal, WaitingFor }
+import ./paging { Paging }
+import ./refusals
 import ./state { State, database }
 import ./views { MatchView }
 
@@ -12,7 +14,6 @@ pub fn add_routes(edit router: http.Router<Text>) {
   router.write("POST /matches", challenge)
   router.read("GET /matches", list)
   router.read("GET /matches/:id", show)
-  router.write("POST /matches/:id/accept", accept)
   router.write("DELETE /matches/:id", withdraw)
 }
 
@@ -61,9 +62,6 @@ fn next_match(state: State, challenger: Str, opponent: Str) -> Match {
   Match(challenger, opponent, previous, duel.draw_seeds())
 }
 
-pub type PageSize = Int where 1 <= it <= 200
-pub data Paging is http.Query { from: Text = "", limit: PageSize = 50 }
-
 data Filter { waiting_for: WaitingFor? }
 Filter is http.Query { null_is_none = false }
 
@@ -94,24 +92,17 @@ fn list(caller: SignedIn<Text>, request: Request, filter: Filter, paging: Paging
 }
 
 fn show(caller: SignedIn<Text>, id: Str) -> MatchView {
+  // This isn't `saved_match`, since the view has to have the same members as the lookup did.
   people = database.members()
   game = access.own_match(database.state(), people, caller.id, id)
   views.match_view(id, game, caller.id, people)
-}
-
-fn accept(caller: SignedIn<Text>, request: Request, id: Str) -> Response {
-  database.write(request, caller, (state, tx) => {
-    accepted =
-      access.make_move(edit state, tx.members, tx.user_id, id, game => game.accept(tx.user_id))
-    http.json_of(200, views.match_view(id, accepted, tx.user_id, tx.members))
-  })
 }
 
 // This is also how a challenge is declined.
 fn withdraw(caller: SignedIn<Text>, request: Request, id: Str) -> Response {
   database.write(request, caller, (state, tx) => {
     game = access.own_match(state, tx.members, tx.user_id, id)
-    if game.has_begun() { fail access.explained(Refusal.wrong_phase(game.phase())) }
+    if game.has_begun() { fail refusals.explained(Refusal.wrong_phase(game.phase())) }
     state.matches.remove(id)
     http.empty(204)
   })
