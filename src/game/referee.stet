@@ -54,13 +54,6 @@ fn looks_worse(seen: Spoiled, otherwise: Spoiled) -> Bool {
 // Comparing the finished sample with and without the fault also catches one that a later fault
 // undoes or covers up.
 pub fn leaves_trace(sample: [Original], wanted: Faults, place: Int) -> Bool {
-  // The cleaner would have been shown something else without this fault.
-  claim if result {
-    any original in sample {
-      spoil(original, wanted) != spoil(original, wanted, left_out: place)
-    }
-  }
-
   claim result == is_visible(sample, wanted, place)
 
   sample.any(

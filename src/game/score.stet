@@ -191,6 +191,8 @@ fn tally(rows: [Followed], column: Column) -> Tally {
   claim result.damaged
     == rows.count(row => started_right(row, column) and not ended_right(row, column))
 
+  // These follow from the three above. `report_counts_the_rows`, in proofs/shares.stet, needs them
+  // in this form, since a debrief counts by `outcome`.
   claim result.rescued == rows.count(row => row.outcome(column) is :rescued)
   claim result.left_wrong == rows.count(row => row.outcome(column) is :left_wrong)
   claim result.damaged == rows.count(row => row.outcome(column) is :damaged)

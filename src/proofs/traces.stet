@@ -2,15 +2,14 @@
 // this.
 part of duel
 
-pub proof fn cleaner_sees_each_fault(game: Match, player: Str, wanted: Faults, now: Moment) {
-  claim if sample_after_spoiling(game, player, wanted, now) returns some(shown) {
-    has_something_wrong(shown)
-      and every place in 0..wanted.size { is_shown(shown, game.sample_originals(), wanted, place) }
-  }
-}
-
-// Returns none if the faults are refused, and no rows if the cleaner is then refused the sample.
-fn sample_after_spoiling(game: Match, player: Str, wanted: Faults, now: Moment) -> List<Row>? {
+// Plays the faults, and returns the cleaner's sample. That's none if the faults are refused, and
+// has no rows if the cleaner is then refused it. A claim can't make a move, so this isn't a lemma.
+pub fn cleaner_sees_each_fault(
+  game: Match,
+  player: Str,
+  wanted: Faults,
+  now: Moment,
+) -> List<Row>? {
   claim if result is some(shown) { has_something_wrong(shown) }
   claim if result is some(shown) {
     every place in 0..wanted.size { is_shown(shown, game.sample_originals(), wanted, place) }
