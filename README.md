@@ -1,6 +1,6 @@
 # The Dirty Table Duel
 
-An HTTP service for a weekly match. The **spoiler** spends a budget on believable faults in an invented table of parcels. The **cleaner** sees 40 of its parcels, and writes cleaning steps. For seven nights, the service runs those steps on 500 new hidden parcels, and reports the cells that were rescued, left wrong and damaged. In their next match, the two swap roles.
+This is an HTTP service where two analysts practice cleaning data, by playing a week-long match. The **spoiler** spends a budget on believable faults in an invented table of parcels. The **cleaner** sees 40 of its parcels, and writes cleaning steps. For seven nights, the service runs those steps on 500 new hidden parcels, and reports the cells that were rescued, left wrong and damaged. In their next match, the two swap roles.
 
 ## Run it
 
@@ -11,52 +11,94 @@ It listens on `HOST` (127.0.0.1) and `PORT` (8080), and keeps its data in the fo
 
 ## Play a match
 
+With the server running on an empty folder, paste this into a shell. It needs curl 7.82 or later.
+
 ```sh
 api=http://127.0.0.1:8080
+call() { curl -s "$@"; echo; }
 field() { sed "s/.*\"$1\":\"\([^\"]*\)\".*/\1/"; }
-join() { curl -s $api/join --json "{\"name\":\"$1\",\"password\":\"a long password\"}" | field token; }
-ann="Authorization: Bearer $(join ann)"
-bob="Authorization: Bearer $(join bob)"
+join() { call $api/join --json "{\"name\":\"$1\",\"password\":\"a long password\"}" | field token; }
 
-# Ann challenges Bob, he accepts, and she spoils the table.
-match=$api/matches/$(curl -s $api/matches -H "$ann" --json '{"opponent":"bob"}' | field id)
-curl -s -X POST $match/accept -H "$bob"
-curl -s $match/faults -H "$ann" --json '{"faults":[
+# Start with the rules, which list the columns, the faults and their prices, and the repairs.
+call $api/rules
+
+# Ann and Bo join. She challenges him, and he accepts.
+ann="Authorization: Bearer $(join ann)"
+bo="Authorization: Bearer $(join bo)"
+match=$api/matches/$(call $api/matches -H "$ann" --json '{"opponent":"bo"}' | field id)
+call -X POST $match/accept -H "$bo"
+
+# Ann puts the prices of posted parcels in cents, and copies a quarter of the rows.
+call $match/faults -H "$ann" --json '{"faults":[
   {"kind":"in_cents","column":"price_usd","percent":100,"carrier":"post"},
   {"kind":"near_duplicate","column":"id","percent":25}]}'
 
-# Bob studies the sample, tries some steps on it, and submits them.
-curl -s $match/sample -H "$bob"
+# Bo studies the sample, tries some steps on it, and submits them.
+call $match/sample -H "$bo"
 steps='{"steps":[
   {"when":[{"test":"above","column":"price_usd","number":100}],
    "repair":{"do":"divide","column":"price_usd","by":100}},
   {"repair":{"do":"merge_duplicates","on":["customer","ordered"]}}]}'
-curl -s $match/preview -H "$bob" --json "$steps"
-curl -s -X PUT $match/steps -H "$bob" --json "$steps"
+call $match/preview -H "$bo" --json "$steps"
+call -X PUT $match/steps -H "$bo" --json "$steps"
 
-# These have nothing to show until the first night.
-curl -s $match/nights -H "$bob"
-curl -s $match/nights/1/debrief -H "$bob"
+# This prints when the first report will come.
+call $match -H "$bo" | field next_night
 ```
+
+## Read a report
+
+The first report comes at the time that was just printed, which is a midnight UTC between 12 and 36 hours away. Until then, the list of nights is empty, and a debrief gets 404. Leave the server running, and after that midnight, go on in the same shell:
+
+```sh
+call $match/nights -H "$bo"
+call $match/nights/1/debrief -H "$bo"
+```
+
+Each match has its own rows, so your numbers will differ. This is one night's report, with two of its nine columns:
+
+```json
+{"nights":[{
+  "at":"2027-01-11T00:00:00.000Z",
+  "cells":{"kept":5233,"rescued":326,"left_wrong":2,"damaged":19},
+  "duplicates_removed":119,"duplicates_left":1,
+  "cleaner_points":388,"spoiler_points":3,
+  "columns":{
+    "id":{"kept":497,"rescued":119,"left_wrong":1,"damaged":3},
+    "price_usd":{"kept":409,"rescued":207,"left_wrong":1,"damaged":3}}}]}
+```
+
+Bo earned a point for each of 326 rescued cells and 119 removed duplicates, and lost three for each of 19 damaged cells, which leaves 388. Ann earned a point for each of the two cells and the one duplicate that he left. His debrief, here without the text of each step, shows that the merge did the damage. It joined different parcels that one customer ordered on the same day.
+
+```json
+{"by_step":[
+  {"rescued":207,"damaged":0,"duplicates_removed":0,"points":207},
+  {"rescued":119,"damaged":19,"duplicates_removed":119,"points":181}],
+ "by_fault":null}
+```
+
+He can send better steps before the next midnight. After the seventh night, the match shows its `winner`, and both players can read each other's moves and the rows that ended wrong.
+
+## Routes
 
 | Route | What it does |
 |-|-|
-| `GET /rules` | The columns and their rules, the faults and their rates, and the menu of conditions and repairs. Anyone may read it |
+| `GET /rules` | Lists the columns and their rules, the faults and their rates, and the menu of conditions and repairs. Anyone may read it |
 | `POST /join`, `POST /login` | Take a `name` and a `password`, and return a `token` |
 | `POST /logout`, `DELETE /me` | End the session, or the account. Ten minutes after logging in, the second needs the `password` |
 | `POST /matches` | Challenges an `opponent`, by name |
-| `GET /matches` | Your matches, newest first. It takes `limit` (up to 200) and `from`, which is the last page's `next`. With `waiting_for=you` or `waiting_for=opponent`, it has only those matches |
-| `GET /matches/:id` | The `phase` (invited, spoiling, cleaning or finished), `waiting_for`, players, points, `winner`, and the moves that you may see |
+| `GET /matches` | Lists your matches, newest first. It takes `limit` (up to 200) and `from`, which is the last page's `next`. With `waiting_for=you` or `waiting_for=opponent`, it has only those matches |
+| `GET /matches/:id` | Shows the `phase` (invited, spoiling, cleaning or finished), `waiting_for`, players, points, `winner`, and the moves that you may see |
 | `POST /matches/:id/accept` | Accepts a challenge |
 | `DELETE /matches/:id` | Declines or withdraws, until the faults are in |
-| `GET /matches/:id/sample` | The sample. Until the faults are in, it's clean, and only the spoiler sees it |
-| `POST /matches/:id/faults` | The spoiler's one move. A list that's refused can be sent again, changed |
-| `POST /matches/:id/preview` | The sample after some `steps`, and the position that each row `went_to`. Nothing is saved or scored |
+| `GET /matches/:id/sample` | Shows the sample. Until the faults are in, it's clean, and only the spoiler sees it |
+| `POST /matches/:id/faults` | Plays the `faults`, which are the spoiler's one move. A list that's refused can be sent again, changed |
+| `POST /matches/:id/preview` | Shows the sample after some `steps`, and the position that each row `went_to`. Nothing is saved or scored |
 | `PUT /matches/:id/steps` | Replaces the cleaner's `steps`, for the nights still to come |
-| `GET /matches/:id/nights` | Each night's report, in total and by column |
-| `GET /matches/:id/nights/:n/debrief` | Night 1 to 7, `by_step` and `by_fault`. Your opponent's list is null until the match is over |
-| `GET /matches/:id/nights/:n/mistakes` | Once the match is over, that night's `rows` with a wrong cell. It takes `limit` and `from`, as the list of matches does |
-| `GET /healthz` | Whether the server is up |
+| `GET /matches/:id/nights` | Shows each night's report, in total and by column |
+| `GET /matches/:id/nights/:n/debrief` | Explains one of nights 1 to 7, `by_step` and `by_fault`. Your opponent's list is null until the match is over |
+| `GET /matches/:id/nights/:n/mistakes` | Once the match is over, lists that night's `rows` with a wrong cell. It takes `limit` and `from`, as the list of matches does |
+| `GET /healthz` | Says whether the server is up |
 
 Only a null `next` ends a list, so don't stop at a short page. A page of the full list of matches ends early when the matches on it take about a megabyte, as they do if they show long steps. With the longest, it has about 34. Pages that are filtered by `waiting_for` are full, except the last.
 
@@ -70,7 +112,7 @@ A refusal looks like `{"error":"no_trace","message":"faults[0] leaves no trace i
 
 **Spoiling.** Play 1 to 8 faults, for at most 200 points. Each has a `kind`, a `column` and the `percent` of parcels that it strikes, and may keep to one `depot`, one `carrier` or both. Its price is its kind's rate times its percent, divided by 4 for a depot and by 3 for a carrier, and rounded up. Each fault has to leave a trace in the sample: an extra row, or a cell that breaks its column's rule and wouldn't without that fault.
 
-Two `shifted_columns` faults have to name two different depots or two different carriers, so that no parcel can be struck by both. Otherwise the list gets 422 `shifted_twice`, whatever their columns and percents, and whatever the sample holds. One shift still loses the note. A list is checked for `wrong_column`, `over_budget`, `shifted_twice` and `no_trace`, in that order, and the message names the first fault that's to blame.
+Two `shifted_columns` faults have to name two different depots or two different carriers, so that no parcel can be struck by both. Otherwise the list gets 422 `shifted_twice`, whatever their columns and percents, and whatever the sample holds. One shift still loses the note, and two that an older version accepted stay in play. A list is checked for `wrong_column`, `over_budget`, `shifted_twice` and `no_trace`, in that order, and the message names the first fault that's to blame.
 
 **Cleaning.** Submit up to 20 steps, which run in order. Each makes its `repair` on the rows that meet all of its `when` conditions and none of its `unless`, with up to 4 of each. A text in a step has at most 100 bytes, and a repair that would make a cell longer than that keeps the first 100.
 
@@ -94,7 +136,7 @@ A duplicate row is also worth a point: to the cleaner if it's gone and its parce
 
 A mistake has its `row` in the dirty table, its `clean`, `dirty` and `cleaned` texts, and its `wrong` cells. `cleaned` is the row that it was judged by, or null. A wrong cell looks like `{"outcome":"damaged","column":"depot","step":0}` or `{"outcome":"left_wrong","column":"depot","fault":0}`. Positions count from 0.
 
-On both routes, a night that hasn't been played gets 404, and one from before steps were kept gets 409 `no_debrief`. Otherwise, the mistakes get 409 `wrong_phase` until the match is over.
+On both routes, a night that hasn't been played gets 404, and one that an older version played without keeping its steps gets 409 `no_debrief`. Otherwise, the mistakes get 409 `wrong_phase` until the match is over.
 
 ## What's proved, and what isn't
 
