@@ -138,73 +138,28 @@ A mistake has its `row` in the dirty table, its `clean`, `dirty` and `cleaned` t
 
 On both routes, a night that hasn't been played gets 404, and one that an older version played without keeping its steps gets 409 `no_debrief`. Otherwise, the mistakes get 409 `wrong_phase` until the match is over.
 
-## What's proved, and what isn't
+## What's proved, and what's only tested
 
-A proof covers every input, but all of them stop at the same places:
-- They're about the answers that are given, and don't rule out a crash or a hang. They trust the libraries, such as the store and the readers of dates and numbers.
-- The way in and out is only tested: signing in, and that each route accepts a valid request, acts as the real caller, saves what was sent, and sends the proved answer as JSON with nothing added.
-- They're about one version of the program. Samples and explanations are worked out again on each read, so an upgrade could change them, or leave an explanation at odds with its report. That it doesn't is only tested, on saved examples with each kind of fault, condition and repair.
+A proof covers every input, but only the answers that are given, so it doesn't rule out a crash or a hang. The proofs trust the libraries, such as the store and the readers of dates and numbers. They leave three things to tests throughout: signing in; that each route accepts a valid request, acts as the real caller, saves what was sent, and sends the proved answer with nothing added; and that an upgrade changes no sample or explanation. Those are worked out again on each read, and are only compared with saved examples.
 
-**1. Every hidden cell is compared with its clean original.**
-- *Proved:* A night scores 500 hidden parcels, with the match's faults and steps. Given where the steps left each row, every cell is counted once, by exact comparison with its own parcel's clean row. A deleted row is never judged by another parcel's.
-- *Proved:* A step deletes or edits only the rows that it picks, and a row that no step picks keeps its values. A merge only joins rows that agree in its columns. No repair makes a cell longer than 100 bytes.
-- *Only tested:* That a merge joins all the rows that it should, and keeps the first. That identical rows stay separate until a merge picks them. Following a picked row through several steps, and which of its parcel's rows judges a deleted one. The generated table, and what each fault, condition and edit does.
+**Scoring.** It's proved that, given where the steps left each row, every hidden cell is counted once, by exact comparison with its own parcel's clean row. A step changes only the rows that it picks, and a merge only joins rows that agree. All else being equal, a damaged cell costs the cleaner at least 3 points and the spoiler none, though its step may still gain overall. The week's points are the sum of its nights, and the higher total wins.
 
-**2. Harm always costs points.**
-- *Proved:* All else being equal, damaging a correct cell costs the cleaner at least 3 points, and costs the spoiler none. A step that also rescues cells or removes duplicates can still gain overall.
-- *Proved:* A duplicate earns the cleaner its point exactly when it's gone and its parcel isn't. The week's points are the sum of its nights, even those below zero, and after seven the higher total wins. Players are shown those points, each night's totals and that winner.
-- *Only tested:* The counts that a report shows for each column.
+Only tests cover the generated table, what each fault, condition and edit does, and the counts shown for each column. They alone check that a merge joins all that it should and keeps the first, that identical rows stay separate until then, that a picked row is followed through several steps, and which of its parcel's rows judges a deleted one.
 
-**3. Every fault leaves a trace, within the budget.**
-- *Proved:* Faults are accepted exactly when the spoiler sends them at the right time, they suit their columns, they cost at most 200, no two shifts could meet, and each leaves a trace. No other move lets unfair faults in. The cleaner's sample shows each fault, by an extra row or by a cell that breaks its rule and wouldn't without that fault.
-- *Only tested:* Working out what a parcel would look like without one of the faults.
+**Fair faults.** It's proved that faults are accepted exactly when the spoiler sends them at the right time and they follow the rules under "Spoiling", that the cleaner's sample shows each one, and that no shift then drops anything but the note. Only tests cover what a parcel would look like without one of the faults, that no other fault blanks a value, and that older matches with two shifts play out as before.
 
-**4. Secrets are kept.**
-- *Proved:* Each match's sample and hidden rows come from two separate random draws. Looking up a match gives an outsider the same answer as if it weren't there.
-- *Proved:* Until the match is over, the hidden rows and your opponent's moves make no difference to the match as you're shown it, or to the answer to your move, even a refusal. They only show where they're meant to: in the points, reports and debriefs of nights that have come, and for the faults, in the sample.
-- *Proved:* Only a player gets a debrief or the mistakes. They get their opponent's list, and the mistakes, only after the seventh night.
-- *Only tested:* That listing, challenging, previewing and withdrawing give nothing away. That your own list in a debrief is the same whichever of your opponent's moves made those rows, and however many.
-- *Not checked:* What a player can work out from the counts in reports and debriefs, or from how long a reply takes. A debrief does take longer when the steps are more work.
+**Secrets.** It's proved that the sample and the hidden rows come from separate random draws, and that an outsider who looks up a match can't tell that it's there. Until it's over, the hidden rows and your opponent's moves make no difference to what you're shown of it, or to the answer to your move. The exceptions are the points, reports and debriefs of nights that have come, and the faults' effect on the sample. Only players get a debrief or the mistakes, and the mistakes and your opponent's list stay hidden until the seventh night has been played.
 
-**5. Each night is scored once.**
-- *Proved:* The first night is 12 to 36 hours after the faults, and the rest are 24 hours apart, unless one is put off as in 14. None is played early, skipped or repeated. Each is scored with the steps that were already in, and those can't change while a night is due. A match's faults and reports never change.
-- *Only tested:* That nights fall at midnight, and that the server does play them when they come, despite races, crashes and disk faults.
+Only tests check that listing, challenging, previewing and withdrawing give nothing away, and that your list in a debrief doesn't tell which or how many moves made those rows. Nothing checks what a player can work out from the counts, or from a reply's time, and a debrief does take longer when the steps are more work.
 
-**6. Players take turns, and make their own moves.**
-- *Proved:* A match starts as a challenge by its challenger, to someone else. Only the opponent accepts it, only the spoiler plays faults, and only the cleaner changes steps. Only its players withdraw it, and only before the faults are in. If a player leaves before then, looking it up finds nothing.
-- *Proved:* Given a pair's last match, the next comes after it's over, and has the other spoiler.
-- *Only tested:* Finding that last match.
+**Nights.** It's proved that no night is played early, over 12 hours late or twice, that none is skipped, and that only an outage moves one. Each is scored with the steps that were already in, and faults and reports never change. Only tests check that nights fall at midnight, and that the server plays them or puts them off by itself until the match ends, despite races, crashes and disk faults.
 
-**7. A night's explanation adds up to its report.**
-- *Proved:* The steps' counts and points add up to the report's, and so do the faults'. Each entry's points follow from its own counts. In every column, the mistakes have as many cells damaged and left wrong as the report, and no row is listed twice. A page has as many of them as fit, in order.
-- *Proved:* The answers to "Which step?" and "Which copy?" are as described above.
-- *Only tested:* The answer to "Which fault?", and that each count and wrong cell is then listed under the right step or fault. A mistake's texts, the price that a debrief shows, and following `next` through all the pages. That the largest night is explained within a second.
+**Turns.** It's proved that nobody makes another player's move, that a match can only be withdrawn by its players before the faults are in, and that a pair's next match follows the end of their last and swaps the roles. Only tests cover finding that last match, and that any member can be challenged by the name that they log in with.
 
-**8. A night is explained with its own steps, and that never changes.**
-- *Proved:* Each new night keeps the steps that it was scored with, and its debrief lists just those. Whatever happens in the match afterward, a list that you've been given stays the same, and so do the mistakes.
-- *Only tested:* That they outlast a restart, and that nights from before steps were kept have no debrief.
+**Explanations.** It's proved that a night is explained with its own steps, that its explanation never changes, and that the steps, the faults and the mistakes each add up to the report. "Which step?" and "Which copy?" are answered as described above.
 
-**9. Your `waiting_for=you` list has just the matches that wait for you.**
-- *Proved:* A match says "you" or "opponent" exactly as "Whose move" describes, and neither once a player's leaving has withdrawn it. If it says "opponent" to you, it says "you" to them. If it says "you", and no night is due, it accepts a valid move of yours.
-- *Proved:* A night is only played with no steps if the match stood at "you" for its cleaner. They may not have been able to see that, since a night is still played after a short outage.
-- *Only tested:* That the list finds every match that waits for you.
+Only tests cover "Which fault?", listing each count and wrong cell under the right move, a mistake's texts, a debrief's prices, and following `next` through the mistakes. They alone check that explanations outlast a restart, that an older version's nights without steps have none, and that the largest takes under a second.
 
-**10. The filter and the field agree.**
-- *Checked on every call:* A filtered list looks at each match's field before it lists it, so it never has a match with another value.
-- *Only tested:* That it leaves out none with that value, including after a restart.
+**Whose move.** It's proved that `waiting_for` is as described above, or null once a player's leaving has withdrawn the match, and that when it says "you" and no night is due, a valid move of yours is accepted. That a filtered list has no match with another value is checked on every call. Only tests check that it leaves none out, even after a restart, and that moving while you page skips and repeats nothing.
 
-**11. Moving while you page skips and repeats nothing.**
-- *Only tested:* Accepting and declining between pages, and moves by several players that race with the reads.
-
-**12. Nothing but the note is pushed off a row.**
-- *Proved:* Faults that are accepted shift no parcel twice, whether it's in the sample or hidden. The one cell that a shift then drops is the parcel's own note.
-- *Only tested:* That no other kind of fault blanks a value, and that matches from before this rule play out as they did.
-
-**13. Any other member can be challenged.**
-- *Only tested:* That a name which logs a member in also finds them as an opponent, including an email address, and a member who joined before an upgrade.
-
-**14. No night is played over 12 hours late.**
-- *Proved:* No route or job plays one later than that. A night that's due is played if it's within the limit, and is otherwise put off to between 12 and 36 hours away. Nothing else moves a night. The cleaner's steps are accepted while a night is over the limit, and no night is played before they're in.
-- *Only tested:* That the new time is a midnight, that the server puts a night off by itself when it's back, and that the match then runs to its end.
-
-Most of 5, 6 and 14 is proved for every route and job, and is also checked at every change to the data, by `State.rules`.
+Most of what's proved about nights and turns holds for every route and job, and is also checked at each change to the data.
